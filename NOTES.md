@@ -1,0 +1,26 @@
+# Notes
+
+## Open questions about the spec
+
+- **Which center?** We take the center of mass, with all cubes weighing the same. The center of
+  the bounding box would ignore the lopsidedness that the puzzle is about.
+- **Which hull?** The supporting tiles are those directly under the piece's lowest cubes, and each
+  counts as its whole square, even at a corner. Balance is judged where a roll ends, not on the way.
+- **What is arriving?** The mark is on one face of one cube, and that face must lie on the one goal
+  tile. It isn't enough for the mark to face down while some other cube covers the goal.
+- **What is a dead end?** Every roll can be rolled back, so a level that can be won can never be
+  spoiled short of falling. We take a dead end to be a cul-de-sac: a position that's on no route
+  from the start to the goal, unless the route passes through some position twice.
+- **What is harder?** The shortest solution has more moves.
+
+## Rules that must always hold
+
+1. The piece never stays up unless its center is strictly inside the hull of the tiles that bear
+   it, and never falls when it is.
+2. A roll is an exact quarter turn over a bottom edge of the bounding box. However long I play,
+   the piece never drifts, bends or turns into its mirror image.
+3. A solution that I'm given replays without a fall, and ends with the marked face on the goal.
+4. There's no shorter solution than the one I'm given, and "no solution" means there's none.
+5. A generated level is my level with only tiles removed. It's harder than mine, and it comes with
+   a shortest solution that replays.
+6. Nothing that's called a dead end is on a real route to the goal, and no dead end is missed.
