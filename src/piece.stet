@@ -3,14 +3,15 @@
 // The cubes never change. Each one's place is worked out afresh from a Pose, so that no error can
 // build up over many rolls.
 import graph
-import ./space { Cube, Move, Pose, Side }
+import ./balance { Center }
+import ./space { Cube, Move, Pose, Side, Tile }
 
 // One face of one cube.
 pub data Mark { cube: Cube, side: Side }
 
 // The cubes are counted from the corner of their bounding box, whose lengths are in `size`.
 pub type Piece { pub readonly cubes: List<Cube>, pub readonly size: Cube, pub readonly mark: Mark }
-  claim @cubes.has(@mark.cube)
+  claim @cubes.has(@mark.cube) and is_on_wall(@mark, @size)
   claim every cube in @cubes {
     0 <= cube.x < @size.x and 0 <= cube.y < @size.y and 0 <= cube.z < @size.z
   }
@@ -18,6 +19,18 @@ pub type Piece { pub readonly cubes: List<Cube>, pub readonly size: Cube, pub re
   claim @cubes.any(cube => cube.x == 0) and @cubes.any(cube => cube.x == @size.x - 1)
   claim @cubes.any(cube => cube.y == 0) and @cubes.any(cube => cube.y == @size.y - 1)
   claim @cubes.any(cube => cube.z == 0) and @cubes.any(cube => cube.z == @size.z - 1)
+
+// Only a face that's on a wall of the bounding box can ever touch the floor.
+fn is_on_wall(mark: Mark, size: Cube) -> Bool {
+  match mark.side {
+    :north => mark.cube.y == 0
+    :south => mark.cube.y + 1 == size.y
+    :east => mark.cube.x + 1 == size.x
+    :west => mark.cube.x == 0
+    :up => mark.cube.z + 1 == size.z
+    :down => mark.cube.z == 0
+  }
+}
 
 pub table Flaw | message: Str {
   not_joined   | "the piece's cubes must all be joined face to face"
@@ -29,9 +42,7 @@ pub fn Piece.new(cubes: Set<Cube>, mark: Mark) -> Piece {
   require cubes.has(mark.cube)
 
   if not is_joined(cubes, mark.cube) { fail Flaw.not_joined }
-  piece = boxed(cubes.keys(), mark)
-  if piece.offset(piece.mark.cube, mark.side.opposite()) != 0 { fail Flaw.sunken_mark }
-  piece
+  boxed(cubes.keys(), mark)
 }
 
 fn is_joined(cubes: Set<Cube>, first: Cube) -> Bool {
@@ -54,11 +65,10 @@ fn boxed(cubes: [Cube], mark: Mark) -> Piece {
   (north, south) = span(cubes.map(cube => cube.y))
   (bottom, top) = span(cubes.map(cube => cube.z))
   corner = Cube { x: west, y: north, z: bottom }
-  Piece {
-    cubes: cubes.map(cube => counted_from(corner, cube)),
-    size: Cube { x: east - west + 1, y: south - north + 1, z: top - bottom + 1 },
-    mark: Mark { cube: counted_from(corner, mark.cube), side: mark.side },
-  }
+  size = Cube { x: east - west + 1, y: south - north + 1, z: top - bottom + 1 }
+  boxed_mark = Mark { cube: counted_from(corner, mark.cube), side: mark.side }
+  if not is_on_wall(boxed_mark, size) { fail Flaw.sunken_mark }
+  Piece { cubes: cubes.map(cube => counted_from(corner, cube)), size, mark: boxed_mark }
 }
 
 fn span(numbers: [Int]) -> (Int, Int) {
@@ -97,6 +107,39 @@ pub fn Piece.place(self, cube: Cube, pose: Pose) -> Cube {
     y: pose.y + @offset(cube, pose.orientation.south),
     z: @offset(cube, pose.orientation.up),
   }
+}
+
+// Returns the point of the floor that's under the center of mass.
+pub fn Piece.center(self, pose: Pose) -> Center {
+  // It's the mean of the cubes' middles, each of which is half a tile in from its corner.
+  claim result.scale == 2 * @cubes.size
+  claim result.x == @cubes.sum(cube => 2 * (pose.x + @offset(cube, pose.orientation.east)) + 1)
+  claim result.y == @cubes.sum(cube => 2 * (pose.y + @offset(cube, pose.orientation.south)) + 1)
+
+  var x = 0, y = 0
+  for cube in @cubes {
+    placed = @place(cube, pose)
+    x += 2 * placed.x + 1
+    y += 2 * placed.y + 1
+  }
+
+  Center { x, y, scale: 2 * @cubes.size }
+}
+
+// Returns the square that the marked face lies on, or none if it doesn't face down.
+pub fn Piece.marked_square(self, pose: Pose) -> Tile? {
+  // The face is between the marked cube and the space beside it, so it lies on the floor just when
+  // the one is at floor level and the other is below.
+  spec inside = @place(@mark.cube, pose)
+  spec outside = @place(beside(@mark.cube, @mark.side), pose)
+  claim (result is not none) == (inside.z == 0 and outside.z == -1)
+  claim if result is some(tile) {
+    tile.x == inside.x == outside.x and tile.y == inside.y == outside.y
+  }
+
+  if pose.orientation.up != @mark.side.opposite() { return none }
+  placed = @place(@mark.cube, pose)
+  Tile { x: placed.x, y: placed.y }
 }
 
 // Tips the piece over a bottom edge of its bounding box, whether or not there's a floor there.

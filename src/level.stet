@@ -1,0 +1,73 @@
+// The rules of play: what bears the piece, when it falls and when it has arrived.
+import ./balance
+import ./floor { Floor }
+import ./piece { Piece }
+import ./space { Cube, Move, Pose, Tile }
+
+pub data Level { piece: Piece, floor: Floor, start: Pose, goal: Tile }
+
+// Returns the tiles that bear the piece's weight.
+pub fn Level.support(self, pose: Pose) -> List<Tile> {
+  claim every tile in result {
+    @floor.has(tile) and any cube in @piece.cubes {
+      @piece.place(cube, pose) == Cube { x: tile.x, y: tile.y, z: 0 }
+    }
+  }
+
+  claim every cube in @piece.cubes {
+    placed = @piece.place(cube, pose)
+    tile = Tile { x: placed.x, y: placed.y }
+    if placed.z == 0 and @floor.has(tile) { result.has(tile) }
+  }
+
+  var tiles = List<Tile>()
+  for cube in @piece.cubes {
+    placed = @piece.place(cube, pose)
+    tile = Tile { x: placed.x, y: placed.y }
+    if placed.z == 0 and @floor.has(tile) { tiles.push(tile) }
+  }
+
+  tiles
+}
+
+pub fn Level.stands(self, pose: Pose) -> Bool {
+  claim result == balance.is_inside_hull(@piece.center(pose), @support(pose))
+
+  balance.is_balanced(@piece.center(pose), @support(pose))
+}
+
+// Makes one move, and returns none if the piece falls. All play goes through here.
+pub fn Level.step(self, pose: Pose, move: Move) -> Pose? {
+  spec rolled = @piece.roll(pose, move)
+  claim (result is not none) == balance.is_inside_hull(@piece.center(rolled), @support(rolled))
+  claim if result is some(next) { next == rolled }
+
+  next = @piece.roll(pose, move)
+  if @stands(next) { next } else { none }
+}
+
+pub fn Level.is_home(self, pose: Pose) -> Bool { @piece.marked_square(pose) == @goal }
+
+// Whether these moves take the piece from a pose to the goal, without a fall.
+pub spec fn Level.leads_home(self, pose: Pose, moves: [Move]) -> Bool {
+  first = moves.first() else return @is_home(pose)
+  @step(pose, first) is some(next) and @leads_home(next, moves[1..])
+}
+
+pub spec fn Level.is_solved_by(self, moves: [Move]) -> Bool { @leads_home(@start, moves) }
+
+// How a replay ends. `fell` holds the number of the move, from 1.
+pub type Ending = home | fell(Int) | elsewhere
+
+pub fn Level.replay(self, moves: [Move]) -> Ending {
+  claim (result is :home) == @is_solved_by(moves)
+
+  var pose = @start
+  for at, move in moves {
+    invariant @is_solved_by(moves) == @leads_home(pose, moves[at..])
+
+    pose = @step(pose, move) else return :fell(at + 1)
+  }
+
+  if @is_home(pose) { :home } else { :elsewhere }
+}
