@@ -1,0 +1,98 @@
+// What the commands print.
+import ./level { Level }
+import ./level_file
+import ./space { Move, Pose, Tile }
+
+// Prints each position of a replay and how it ends, and returns whether the piece is home.
+pub fn replay<E>(
+  level: Level,
+  moves: [Move],
+  with_pictures: Bool,
+  print: fn([u8]) fails E,
+) -> Bool {
+  claim if succeeds { result == level.is_solved_by(moves) }
+
+  ending = level.replay(moves)
+  played = if ending is :fell(number) { moves[..number] } else { moves }
+  var poses: List<Pose> = [level.start]
+  for at, move in played { poses.push(level.piece.roll(poses[at], move)) }
+
+  frame = frame_around(level, poses)
+  for at, pose in poses {
+    label = if at == 0 { "start" } else { "{at} {played[at - 1].name}" }
+    print("{label}: {position(level, pose)}\n")
+    if with_pictures { print(picture(level, pose, frame) + "\n") }
+  }
+
+  print(match ending {
+    :home => "The marked face is on the goal after {count_of(moves)}.\n"
+    :elsewhere => "The marked face isn't on the goal after {count_of(moves)}.\n"
+    :fell(number) => "The piece falls on move {number}.\n"
+  })
+
+  ending is :home
+}
+
+fn count_of(moves: [Move]) -> Text { moves.size.with_noun("move", "moves") }
+
+fn position(level: Level, pose: Pose) -> Text {
+  turned = pose.orientation
+  top = turned.facing(:up).name
+  north = turned.facing(:north).name
+  mark = turned.facing(level.piece.mark.side).name
+  support = level.support(pose).sorted_by(tile => (tile.y, tile.x))
+  tiles = support.map(tile => "{tile.x},{tile.y}").join(" ")
+  "at {pose.x},{pose.y}; top faces {top}, north side {north}, mark {mark}; "
+    + if support.is_empty() { "on no tile" } else { "on {tiles}" }
+}
+
+// The squares that a picture shows. `east` and `south` are just outside it.
+data Frame { west: Int, north: Int, east: Int, south: Int }
+
+// The piece may hang over the floor's edge, and all of a replay's pictures should line up.
+fn frame_around(level: Level, poses: [Pose]) -> Frame {
+  var frame = Frame { west: 0, north: 0, east: 0, south: level.floor.rows.size }
+  for row in level.floor.rows { frame.east = max(frame.east, row.size) }
+  for pose in poses {
+    frame = Frame {
+      west: min(frame.west, pose.x),
+      north: min(frame.north, pose.y),
+      east: max(frame.east, pose.x + level.piece.length(pose.orientation.east)),
+      south: max(frame.south, pose.y + level.piece.length(pose.orientation.south)),
+    }
+  }
+
+  frame
+}
+
+// Shows the piece from above as o, and its marked cube as m. They're capitals over a tile that
+// bears weight.
+fn picture(level: Level, pose: Pose, frame: Frame) -> Text {
+  var letters = Map<Tile, u8>()
+  for cube in level.piece.cubes {
+    placed = level.piece.place(cube, pose)
+    edit letter = letters.get_or_insert(Tile { x: placed.x, y: placed.y }, 'o')
+    if cube == level.piece.mark.cube { letter = 'm' }
+  }
+
+  for tile in level.support(pose) { letters[tile] = letters[tile].upper_ascii() }
+
+  floor_map(level, frame, letters)
+}
+
+// Draws the floor, with some of its squares replaced by letters.
+fn floor_map(level: Level, frame: Frame, letters: Map<Tile, u8>) -> Text {
+  var text = ""
+  for y in frame.north..frame.south {
+    text.push(' ')
+    for x in frame.west..frame.east {
+      tile = Tile { x, y }
+      text.push(' ')
+      text.push(letters.get(tile) else level_file.square_letter(level, tile))
+    }
+
+    text.push('\n')
+  }
+
+  text
+}
