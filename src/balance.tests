@@ -1,3 +1,5 @@
+import ./model
+
 fn tiles_at(places: [(Int, Int)]) -> List<Tile> { places.map(((x, y)) => Tile { x, y }) }
 
 fn in_quarters(x: Int, y: Int) -> Center { Center { x, y, scale: 4 } }
@@ -18,28 +20,6 @@ test "a piece can bridge a gap, even on a slant" {
   expect not is_balanced(in_quarters(6, 2), tiles_at([(0, 0), (1, 1)]))
 }
 
-// The hull's edges are the lines between two corners that have no corner on their outer side.
-fn is_inside_every_edge(center: Center, tiles: [Tile]) -> Bool {
-  points = tiles.flat_map(tile => {
-    [(0, 0), (1, 0), (0, 1), (1, 1)].map(
-      ((x, y)) => ((tile.x + x) * center.scale, (tile.y + y) * center.scale)
-    )
-  })
-
-  for a in points {
-    for b in points {
-      is_edge = a != b and points.all(point => side_of(a, b, point) >= 0)
-      if is_edge and side_of(a, b, (center.x, center.y)) <= 0 { return false }
-    }
-  }
-
-  not tiles.is_empty()
-}
-
-fn side_of(a: (Int, Int), b: (Int, Int), point: (Int, Int)) -> Int {
-  (b.0 - a.0) * (point.1 - a.1) - (b.1 - a.1) * (point.0 - a.0)
-}
-
 type Line = Int where 0 <= it < 4
 type Quarters = Int where 0 <= it <= 16
 
@@ -49,5 +29,5 @@ test "it agrees with a hull that's built edge by edge" (
   y: Quarters,
 ) {
   tiles = Set.of(places).map(((column, row)) => Tile { x: column, y: row })
-  expect is_balanced(in_quarters(x, y), tiles) == is_inside_every_edge(in_quarters(x, y), tiles)
+  expect is_balanced(in_quarters(x, y), tiles) == model.is_inside_hull((x, y), 4, tiles)
 }

@@ -48,10 +48,13 @@ pub fn Level.step(self, pose: Pose, move: Move) -> Pose? {
 
 pub fn Level.is_home(self, pose: Pose) -> Bool { @piece.marked_square(pose) == @goal }
 
-// Whether these moves take the piece from a pose to the goal, without a fall.
+// Whether these moves take the piece from a pose to the goal, without a fall. `returns` tells
+// the prover that a move whose coordinates overflow isn't a way home.
 pub spec fn Level.leads_home(self, pose: Pose, moves: [Move]) -> Bool {
-  first = moves.first() else return @is_home(pose)
-  @step(pose, first) is some(next) and @leads_home(next, moves[1..])
+  first = moves.first() else return @is_home(pose) returns _ and @is_home(pose)
+  @step(pose, first) returns _
+    and @step(pose, first) is some(next)
+    and @leads_home(next, moves[1..])
 }
 
 pub spec fn Level.is_solved_by(self, moves: [Move]) -> Bool { @leads_home(@start, moves) }

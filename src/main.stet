@@ -4,6 +4,7 @@ import io
 import system
 import ./level_file { LevelFile }
 import ./report
+import ./solver
 import ./space { Move }
 
 // Solves and generates puzzles in which a block of joined cubes tips across a tiled floor, and must
@@ -11,6 +12,7 @@ import ./space { Move }
 data Options { command: Command }
 
 type Command =
+  | solve(level: cli.FileOrDash)  // find a shortest solution
   // show each position of some moves, such as ENNW, or else of the level's own solution
   | replay(level: cli.FileOrDash, moves: Text?, ReplayOptions)
 
@@ -40,6 +42,11 @@ fn moves_to_replay(given: Text?, file: LevelFile) -> List<Move> {
 // Returns whether the answer is yes: that the moves win, for example.
 fn run(command: Command, print: fn([u8]) fails io.Error) -> Bool {
   match command {
+    :solve(path) => {
+      found = solver.shortest_solution(read_level(path).level)
+      print(if found is some(moves) { report.solution(moves) } else { "There's no solution.\n" })
+      found is not none
+    }
     :replay(path, moves, options) => {
       file = read_level(path)
       report.replay(file.level, moves_to_replay(moves, file), options.draw, print)

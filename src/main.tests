@@ -60,6 +60,17 @@ test "replay uses the level's own solution unless it's given moves" with scenari
   })
 }
 
+test "solve prints a shortest solution, or says that there's none" with scenarios {
+  with_tool(() => {
+    expect run_command("solve ell")
+      == CommandResult { stdout: "The shortest solution has 1 move:\nE\n" }
+    expect run_command("solve -", input: "piece\nD\nfloor\nG\nstart 0 0")
+      == CommandResult { stdout: "The marked face starts on the goal.\n" }
+    expect run_command("solve -", input: "piece\nD\nfloor\n#G\nstart 0 0")
+      == CommandResult { exit_code: 1, stdout: "There's no solution.\n" }
+  })
+}
+
 fn refused(message: Str) -> CommandResult {
   CommandResult { exit_code: 2, stderr: "oddblock: {message}\n" }
 }

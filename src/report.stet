@@ -33,6 +33,11 @@ pub fn replay<E>(
   ending is :home
 }
 
+pub fn solution(moves: [Move]) -> Text {
+  if moves.is_empty() { return "The marked face starts on the goal.\n" }
+  "The shortest solution has {count_of(moves)}:\n{level_file.moves_text(moves)}\n"
+}
+
 fn count_of(moves: [Move]) -> Text { moves.size.with_noun("move", "moves") }
 
 fn position(level: Level, pose: Pose) -> Text {

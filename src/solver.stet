@@ -1,0 +1,95 @@
+// Finds a shortest solution by a breadth-first search, one layer of poses at a time.
+part proofs/solver
+
+import ./level { Level }
+import ./space { Move, Pose }
+
+// How a pose was first reached. For the start, whose depth is 0, the rest means nothing.
+data Visit { depth: Int, from: Pose, move: Move }
+
+pub fn shortest_solution(level: Level) -> List<Move>? {
+  claim if result is some(moves) { is_shortest(level, moves) }
+  claim if result is none {
+    every moves: List<Move> { not level.is_solved_by(moves) }
+  }
+
+  var visits = Map<Pose, Visit>()
+  visits[level.start] = Visit { depth: 0, from: level.start, move: :north }
+  var layer: List<Pose> = [level.start], depth = 0
+  while not layer.is_empty() {
+    invariant depth >= 0 and is_tree(level, visits) and is_layer(visits, layer, depth)
+    invariant is_searched(level, visits, depth)
+    invariant every _, visit in visits { visit.depth <= depth }
+
+    if layer.first_where(pose => level.is_home(pose)) is some(home) {
+      proof no_shorter_solution(level, visits, depth)
+      return route_to(level, visits, home)
+    }
+
+    spec before = visits
+    layer = next_layer(level, edit visits, layer, depth)
+    proof stays_expanded(level, before, visits, depth)
+    depth += 1
+  }
+
+  proof no_solution(level, visits, depth)
+  none
+}
+
+pub spec fn is_shortest(level: Level, moves: [Move]) -> Bool {
+  level.is_solved_by(moves) and every other: List<Move> {
+    if level.is_solved_by(other) { moves.size <= other.size }
+  }
+}
+
+fn next_layer(
+  level: Level,
+  edit visits: Map<Pose, Visit>,
+  layer: [Pose],
+  depth: Int,
+) -> List<Pose> {
+  proved require depth >= 0 and is_tree(level, visits) and is_layer(visits, layer, depth)
+  proved require every _, visit in visits { visit.depth <= depth }
+  claim is_tree(level, visits) and is_layer(visits, result, depth + 1)
+  claim has_grown(old visits, visits, depth + 1)
+  claim every pose in layer { is_expanded(level, visits, pose, depth) }
+
+  var reached = List<Pose>()
+  for at, from in layer {
+    invariant is_tree(level, visits) and is_layer(visits, reached, depth + 1)
+    invariant has_grown(old visits, visits, depth + 1)
+    invariant every pose in layer[..at] { is_expanded(level, visits, pose, depth) }
+
+    for tried, move in Move.all {
+      invariant is_tree(level, visits) and is_layer(visits, reached, depth + 1)
+      invariant has_grown(old visits, visits, depth + 1)
+      invariant every pose in layer[..at] { is_expanded(level, visits, pose, depth) }
+      invariant every done in Move.all[..tried] { is_tried(level, visits, from, done, depth) }
+
+      // Looking a pose up is much cheaper than balancing it.
+      if visits.has(level.piece.roll(from, move)) { continue }
+      pose = level.step(from, move) else continue
+      visits[pose] = Visit { depth: depth + 1, from, move }
+      reached.push(pose)
+    }
+  }
+
+  reached
+}
+
+fn route_to(level: Level, visits: Map<Pose, Visit>, home: Pose) -> List<Move> {
+  proved require is_tree(level, visits) and visits.has(home) and level.is_home(home)
+  claim level.is_solved_by(result) and result.size == visits[home].depth
+
+  var backward = List<Move>(), pose = home
+  while pose != level.start {
+    invariant visits.has(pose) and visits[pose].depth + backward.size == visits[home].depth
+    invariant level.leads_home(pose, backward.reversed())
+
+    visit = visits[pose]
+    backward.push(visit.move)
+    pose = visit.from
+  }
+
+  backward.reversed()
+}
