@@ -2,7 +2,9 @@
 import cli
 import io
 import system
+import ./level { Level }
 import ./level_file { LevelFile }
+import ./maze
 import ./report
 import ./solver
 import ./space { Move }
@@ -39,14 +41,20 @@ fn moves_to_replay(given: Text?, file: LevelFile) -> List<Move> {
   level_file.parse_moves(letters) else fail BadInput { message: level_file.bad_moves }
 }
 
-// Returns whether the answer is yes: that the moves win, for example.
+// Each command returns whether its answer is yes: that there's a solution, for example.
+fn solve(level: Level, print: fn([u8]) fails io.Error) -> Bool {
+  moves = solver.shortest_solution(level) else {
+    print(report.no_solution(level, maze.explore(level)))
+    return false
+  }
+
+  print(report.solution(moves))
+  true
+}
+
 fn run(command: Command, print: fn([u8]) fails io.Error) -> Bool {
   match command {
-    :solve(path) => {
-      found = solver.shortest_solution(read_level(path).level)
-      print(if found is some(moves) { report.solution(moves) } else { "There's no solution.\n" })
-      found is not none
-    }
+    :solve(path) => solve(read_level(path).level, print)
     :replay(path, moves, options) => {
       file = read_level(path)
       report.replay(file.level, moves_to_replay(moves, file), options.draw, print)

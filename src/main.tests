@@ -66,8 +66,16 @@ test "solve prints a shortest solution, or says that there's none" with scenario
       == CommandResult { stdout: "The shortest solution has 1 move:\nE\n" }
     expect run_command("solve -", input: "piece\nD\nfloor\nG\nstart 0 0")
       == CommandResult { stdout: "The marked face starts on the goal.\n" }
-    expect run_command("solve -", input: "piece\nD\nfloor\n#G\nstart 0 0")
-      == CommandResult { exit_code: 1, stdout: "There's no solution.\n" }
+    expect run_command("solve -", input: "piece\nD\nfloor\n#G\nstart 0 0") == CommandResult {
+      exit_code: 1,
+      stdout: lines([
+        "There's no solution. The piece can reach 2 positions, and its mark lands only on *:",
+        "  * G",
+      ]),
+    }
+
+    expect run_command("solve -", input: "piece\nU\nfloor\nG\nstart 0 0").stdout
+      == "There's no solution. The piece can reach 1 position, and its mark lands on no tile.\n"
   })
 }
 

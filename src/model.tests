@@ -67,10 +67,14 @@ pub fn is_home(level: Level, block: Block) -> Bool {
   block.mark == (2 * level.goal.x + 1, 2 * level.goal.y + 1, 0)
 }
 
-pub fn wins(level: Level, moves: [Move]) -> Bool {
+pub fn block_after(level: Level, moves: [Move]) -> Block? {
   var block = start_of(level)
-  for move in moves { block = rolled(level, block, move) else return false }
-  is_home(level, block)
+  for move in moves { block = try rolled(level, block, move) }
+  block
+}
+
+pub fn wins(level: Level, moves: [Move]) -> Bool {
+  block_after(level, moves) is some(block) and is_home(level, block)
 }
 
 // Returns the fewest moves to each block that can be reached. Play stops at the goal.

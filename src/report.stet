@@ -1,6 +1,7 @@
 // What the commands print.
 import ./level { Level }
 import ./level_file
+import ./maze { Maze }
 import ./space { Move, Pose, Tile }
 
 // Prints each position of a replay and how it ends, and returns whether the piece is home.
@@ -25,8 +26,8 @@ pub fn replay<E>(
   }
 
   print(match ending {
-    :home => "The marked face is on the goal after {count_of(moves)}.\n"
-    :elsewhere => "The marked face isn't on the goal after {count_of(moves)}.\n"
+    :home => "The marked face is on the goal after {move_count(moves.size)}.\n"
+    :elsewhere => "The marked face isn't on the goal after {move_count(moves.size)}.\n"
     :fell(number) => "The piece falls on move {number}.\n"
   })
 
@@ -35,10 +36,21 @@ pub fn replay<E>(
 
 pub fn solution(moves: [Move]) -> Text {
   if moves.is_empty() { return "The marked face starts on the goal.\n" }
-  "The shortest solution has {count_of(moves)}:\n{level_file.moves_text(moves)}\n"
+  "The shortest solution has {move_count(moves.size)}:\n{level_file.moves_text(moves)}\n"
 }
 
-fn count_of(moves: [Move]) -> Text { moves.size.with_noun("move", "moves") }
+// An odd shape can put its mark on few tiles, so this shows the designer where a goal could go.
+pub fn no_solution(level: Level, maze: Maze) -> Text {
+  landings = maze.landings(level)
+  reached = "There's no solution. The piece can reach {position_count(maze.positions.size)}"
+  if landings.is_empty() { return "{reached}, and its mark lands on no tile.\n" }
+  letters = Map.of(landings.keys(), tile => (tile, u8('*')))
+  "{reached}, and its mark lands only on *:\n{floor_map(level, frame_around(level, []), letters)}"
+}
+
+fn position_count(count: Int) -> Text { count.with_noun("position", "positions") }
+
+fn move_count(count: Int) -> Text { count.with_noun("move", "moves") }
 
 fn position(level: Level, pose: Pose) -> Text {
   turned = pose.orientation
