@@ -2,6 +2,7 @@
 import cli
 import io
 import system
+import ./dead_ends
 import ./level { Level }
 import ./level_file { LevelFile }
 import ./maze
@@ -17,6 +18,7 @@ type Command =
   | solve(level: cli.FileOrDash)  // find a shortest solution
   // show each position of some moves, such as ENNW, or else of the level's own solution
   | replay(level: cli.FileOrDash, moves: Text?, ReplayOptions)
+  | dead_ends(level: cli.FileOrDash)  // list the turns that the player has to back out of
 
 data ReplayOptions {
   draw: Bool,  // draw the piece on the floor after each move
@@ -52,6 +54,17 @@ fn solve(level: Level, print: fn([u8]) fails io.Error) -> Bool {
   true
 }
 
+fn list_dead_ends(level: Level, print: fn([u8]) fails io.Error) -> Bool {
+  reached = maze.explore(level)
+  if not reached.has_home(level) {
+    print(report.no_solution(level, reached))
+    return false
+  }
+
+  print(report.dead_end_list(level, reached, dead_ends.find(level, reached)))
+  true
+}
+
 fn run(command: Command, print: fn([u8]) fails io.Error) -> Bool {
   match command {
     :solve(path) => solve(read_level(path).level, print)
@@ -59,6 +72,7 @@ fn run(command: Command, print: fn([u8]) fails io.Error) -> Bool {
       file = read_level(path)
       report.replay(file.level, moves_to_replay(moves, file), options.draw, print)
     }
+    :dead_ends(path) => list_dead_ends(read_level(path).level, print)
   }
 }
 

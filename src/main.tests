@@ -79,6 +79,30 @@ test "solve prints a shortest solution, or says that there's none" with scenario
   })
 }
 
+test "dead-ends lists the wrong turns, and maps the tiles that lead nowhere" with scenarios {
+  with_tool(() => {
+    expect run_command("dead-ends -", input: "piece\nD\nfloor\n#####G#\n...#\n...#\nstart 1 0")
+      == CommandResult {
+        stdout: lines([
+          "The piece can reach 8 positions, with 3 in 2 dead ends.",
+          "",
+          "positions  depth  way in (the last move is the wrong turn)",
+          "        2      2  EES",
+          "        1      1  W",
+          "",
+          "Tiles that bear the piece only in dead ends are x, and those that never do are -:",
+          "  x # # # # G -",
+          "  . . . x . . .",
+          "  . . . x . . .",
+        ]),
+      }
+
+    unsolvable = "piece\nD\nfloor\n#G\nstart 0 0"
+    expect run_command("dead-ends -", input: unsolvable)
+      == run_command("solve -", input: unsolvable)
+  })
+}
+
 fn refused(message: Str) -> CommandResult {
   CommandResult { exit_code: 2, stderr: "oddblock: {message}\n" }
 }

@@ -61,6 +61,10 @@ fn look_alikes(piece: Piece) -> Map<Orientation, Orientation> {
   twins
 }
 
+pub fn Maze.has_home(self, level: Level) -> Bool {
+  @positions.any(position => level.is_home(position.pose))
+}
+
 // Returns the moves of a shortest route from the start to a position.
 pub fn Maze.route_to(self, index: Int) -> List<Move> {
   var backward = List<Move>(), at = index

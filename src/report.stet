@@ -1,4 +1,5 @@
 // What the commands print.
+import ./dead_ends { DeadEnd }
 import ./level { Level }
 import ./level_file
 import ./maze { Maze }
@@ -46,6 +47,42 @@ pub fn no_solution(level: Level, maze: Maze) -> Text {
   if landings.is_empty() { return "{reached}, and its mark lands on no tile.\n" }
   letters = Map.of(landings.keys(), tile => (tile, u8('*')))
   "{reached}, and its mark lands only on *:\n{floor_map(level, frame_around(level, []), letters)}"
+}
+
+pub fn dead_end_list(level: Level, maze: Maze, found: [DeadEnd]) -> Text {
+  var text = "The piece can reach {position_count(maze.positions.size)}, "
+  if found.is_empty() {
+    text.add("with no dead end.\n")
+  } else {
+    total = found.sum(dead_end => dead_end.positions.size)
+    text.add("with {total.with_commas()} in {found.size.with_noun("dead end", "dead ends")}.\n")
+    text.add("\npositions  depth  way in (the last move is the wrong turn)\n")
+  }
+
+  for dead_end in found {
+    size = "{dead_end.positions.size}".pad_start(9)
+    depth = "{dead_end.depth}".pad_start(5)
+    text.add("{size}  {depth}  {level_file.moves_text(maze.route_to(dead_end.positions[0]))}\n")
+  }
+
+  text.add("\nTiles that bear the piece only in dead ends are x, and those that never do are -:\n")
+  text + floor_map(level, frame_around(level, []), idle_tiles(level, maze, found))
+}
+
+fn idle_tiles(level: Level, maze: Maze, found: [DeadEnd]) -> Map<Tile, u8> {
+  dead = Set.of(found.flat_map(dead_end => dead_end.positions))
+  var letters = Map.of(level.floor.tiles(), tile => (tile, u8('-')))
+  for index, position in maze.positions {
+    for tile in level.support(position.pose) {
+      if not dead.has(index) {
+        _ = letters.swap_remove(tile)
+      } else if letters.has(tile) {
+        letters[tile] = 'x'
+      }
+    }
+  }
+
+  letters
 }
 
 fn position_count(count: Int) -> Text { count.with_noun("position", "positions") }
