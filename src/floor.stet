@@ -7,8 +7,19 @@ pub fn Floor.has(self, tile: Tile) -> Bool {
   0 <= tile.y < @rows.size and 0 <= tile.x < @rows[tile.y].size and @rows[tile.y][tile.x]
 }
 
+// Lays or removes a tile, on a square that's in one of the rows.
+pub fn Floor.set(edit self, tile: Tile, is_there: Bool) {
+  claim every other: Tile {
+    @has(other) == if other == tile { is_there } else { (old self).has(other) }
+  }
+
+  @rows[tile.y][tile.x] = is_there
+}
+
 // Returns the tiles in reading order.
 pub fn Floor.tiles(self) -> List<Tile> {
+  claim every tile in result { @has(tile) }
+
   var tiles = List<Tile>()
   for y, row in @rows {
     for x, is_tile in row {

@@ -1,0 +1,94 @@
+// Makes a level harder by removing tiles.
+//
+// Each round removes all the tiles that it can, in a random order, which forces a longer route. It
+// then puts back all that open no shortcut. Those make the side turnings, and give the next round
+// room to find a still longer route.
+import random
+import ./level { Level }
+import ./solver
+import ./space { Move, Tile }
+
+pub data Puzzle { level: Level, solution: List<Move> }
+
+pub data Settings { seed: Int, rounds: Int, max_moves: Int? }
+
+pub spec fn Settings.allow(self, moves: Int) -> Bool {
+  if @max_moves is some(limit) { moves <= limit }
+}
+
+// Returns none if it found nothing that's harder than the original.
+pub fn harden(original: Puzzle, settings: Settings) -> Puzzle? {
+  proved require solver.is_shortest(original.level, original.solution)
+  require original.level.stands(original.level.start)
+  claim if result is some(puzzle) {
+    solver.is_shortest(puzzle.level, puzzle.solution)
+      and original.solution.size < puzzle.solution.size
+      and settings.allow(puzzle.solution.size)
+      and is_cut_from(puzzle.level, original.level)
+  }
+
+  if settings.max_moves is some(limit) and limit <= original.solution.size { return none }
+  var rng = random.new(settings.seed), puzzle = original
+  var tiles = original.level.floor.tiles().filter(tile => tile != original.level.goal)
+  for _ in 0..settings.rounds {
+    invariant is_draft(puzzle, original.level, settings) and are_spare(tiles, original.level)
+
+    for is_there in [false, true] {
+      invariant is_draft(puzzle, original.level, settings) and are_spare(tiles, original.level)
+
+      rng.shuffle(edit tiles)
+      for tile in tiles {
+        invariant is_draft(puzzle, original.level, settings)
+
+        puzzle.try_square(tile, is_there, settings)
+      }
+    }
+
+    if puzzle.solution.size == settings.max_moves { break }
+  }
+
+  // This last search is what guarantees the solution, whatever the rounds did.
+  solution = solver.shortest_solution(puzzle.level) else panic("every change kept a solution")
+  if solution.size <= original.solution.size { return none }
+  Puzzle { level: puzzle.level, solution }
+}
+
+// It's the same level with some tiles gone, though not the goal, and the piece still stands at
+// first.
+pub spec fn is_cut_from(level: Level, original: Level) -> Bool {
+  level == Level { ..original, floor: level.floor }
+    and (every tile: Tile {
+      if level.floor.has(tile) { original.floor.has(tile) }
+    })
+    and level.floor.has(level.goal) == original.floor.has(level.goal)
+    and level.stands(level.start)
+}
+
+spec fn is_draft(puzzle: Puzzle, original: Level, settings: Settings) -> Bool {
+  is_cut_from(puzzle.level, original)
+    and puzzle.level.is_solved_by(puzzle.solution)
+    and settings.allow(puzzle.solution.size)
+}
+
+spec fn are_spare(tiles: [Tile], original: Level) -> Bool {
+  every tile in tiles { original.floor.has(tile) and tile != original.goal }
+}
+
+// Lays or removes a tile, if the level then has a solution that's no shorter, and not too long.
+fn Puzzle.try_square(edit self, tile: Tile, is_there: Bool, settings: Settings) {
+  if @level.floor.has(tile) == is_there { return }
+  var level = @level
+  level.floor.set(tile, is_there)
+  if not level.stands(level.start) { return }
+
+  // Removing a tile opens no shortcut, so a solution that survives it is still a shortest one.
+  if not is_there and level.replay(@solution) is :home {
+    @level = level
+    return
+  }
+
+  solution = solver.shortest_solution(level) else return
+  if solution.size < @solution.size { return }
+  if settings.max_moves is some(limit) and solution.size > limit { return }
+  self = Puzzle { level, solution }
+}
