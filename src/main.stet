@@ -3,6 +3,7 @@ import cli
 import io
 import system
 import ./dead_ends
+import ./generator { Puzzle, Settings }
 import ./level { Level }
 import ./level_file { LevelFile }
 import ./maze
@@ -19,28 +20,38 @@ type Command =
   // show each position of some moves, such as ENNW, or else of the level's own solution
   | replay(level: cli.FileOrDash, moves: Text?, ReplayOptions)
   | dead_ends(level: cli.FileOrDash)  // list the turns that the player has to back out of
+  | generate(level: cli.FileOrDash, GenerateOptions)  // remove tiles, and print a harder level
 
 data ReplayOptions {
   draw: Bool,  // draw the piece on the floor after each move
 }
 
+data GenerateOptions {
+  seed: Int = 1,          // another seed gives another level
+  rounds: Positive = 10,  // more rounds find longer solutions
+  max_moves: Positive?,   // keep the shortest solution within this many moves
+}
+
+type Positive = Int where it >= 1
+
 Options is cli.Cli { command as "COMMAND" }
 ReplayOptions is cli.Cli
+GenerateOptions is cli.Cli
 
-data BadInput { message: Text }
+type Failure = bad_input(Text) | nothing_generated(Text)
 
 fn read_level(file: cli.FileOrDash) -> LevelFile {
-  bytes = io.reader_or_stdin(file.path()).read_all() catch e { fail BadInput { message: "{e}" } }
-  text = bytes.utf8() else fail BadInput { message: "{file.text()}: the level isn't UTF-8 text" }
+  bytes = io.reader_or_stdin(file.path()).read_all() catch e { fail Failure.bad_input("{e}") }
+  text = bytes.utf8() else fail Failure.bad_input("{file.text()}: the level isn't UTF-8 text")
   level_file.parse(text.trim_prefix("\u{feff}")) catch mistake {
     line = if mistake.line is some(number) { ":{number}" } else { "" }
-    fail BadInput { message: "{file.text()}{line}: {mistake.message}" }
+    fail Failure.bad_input("{file.text()}{line}: {mistake.message}")
   }
 }
 
 fn moves_to_replay(given: Text?, file: LevelFile) -> List<Move> {
   letters = given else return file.solution else []
-  level_file.parse_moves(letters) else fail BadInput { message: level_file.bad_moves }
+  level_file.parse_moves(letters) else fail Failure.bad_input(level_file.bad_moves)
 }
 
 // Each command returns whether its answer is yes: that there's a solution, for example.
@@ -65,6 +76,20 @@ fn list_dead_ends(level: Level, print: fn([u8]) fails io.Error) -> Bool {
   true
 }
 
+// Failures go to standard error, since the output is usually saved as a level.
+fn generate(level: Level, options: GenerateOptions) -> Text {
+  solution = solver.shortest_solution(level) else fail Failure.nothing_generated(
+    "the level has no solution; solve shows where a goal could go"
+  )
+
+  original = Puzzle { level, solution }
+  settings = Settings { seed: options.seed, rounds: options.rounds, max_moves: options.max_moves }
+  puzzle = generator.harden(original, settings)
+    else fail Failure.nothing_generated(report.nothing_harder(original, settings))
+
+  report.generated(original, puzzle, settings)
+}
+
 fn run(command: Command, print: fn([u8]) fails io.Error) -> Bool {
   match command {
     :solve(path) => solve(read_level(path).level, print)
@@ -73,6 +98,10 @@ fn run(command: Command, print: fn([u8]) fails io.Error) -> Bool {
       report.replay(file.level, moves_to_replay(moves, file), options.draw, print)
     }
     :dead_ends(path) => list_dead_ends(read_level(path).level, print)
+    :generate(path, options) => {
+      print(generate(read_level(path).level, options))
+      true
+    }
   }
 }
 
@@ -85,7 +114,8 @@ fn main() -> u8 {
   var is_yes = false
   io.with_stdout(print => { is_yes = run(options.command, print) }) catch e {
     return match e {
-      BadInput(bad) => report_error(2, bad.message)
+      Failure(:nothing_generated(message)) => report_error(1, message)
+      Failure(:bad_input(message)) => report_error(2, message)
       io.Error(lost) => report_error(3, "the output is incomplete: {lost.text()}")
     }
   }

@@ -103,6 +103,34 @@ test "dead-ends lists the wrong turns, and maps the tiles that lead nowhere" wit
   })
 }
 
+test "what generate prints is a level that replays, and that solve agrees with" with scenarios {
+  with_tool(() => {
+    open_floor = "piece\n#E\n#.\nfloor\n{"#######\n".repeat(5)}######G\nstart 0 0"
+    generated = run_command("generate - --seed 7 --max-moves 20", input: open_floor)
+    expect generated.exit_code == 0 and generated.stderr == ""
+    (_, some(solution)) = generated.stdout.trim().cut_last(' ') else panic("it ends with moves")
+    expect generated.stdout.lines()[0].contains("The shortest solution has {solution.size} moves")
+    expect run_command("replay -", input: generated.stdout).exit_code == 0
+    expect run_command("solve -", input: generated.stdout).stdout.ends_with("\n{solution}\n")
+  })
+}
+
+test "generate prints no level if it has none that's harder" with scenarios {
+  with_tool(() => {
+    expect run_command("generate ell --max-moves 1") == CommandResult {
+      exit_code: 1,
+      stderr: "oddblock: found no harder level within 1 move; this one takes 1 move\n",
+    }
+
+    expect run_command("generate -", input: "piece\nD\nfloor\n#G\nstart 0 0") == CommandResult {
+      exit_code: 1,
+      stderr: "oddblock: the level has no solution; solve shows where a goal could go\n",
+    }
+
+    expect run_command("generate ell --rounds 0").exit_code == 2
+  })
+}
+
 fn refused(message: Str) -> CommandResult {
   CommandResult { exit_code: 2, stderr: "oddblock: {message}\n" }
 }

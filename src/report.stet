@@ -1,7 +1,8 @@
 // What the commands print.
 import ./dead_ends { DeadEnd }
+import ./generator { Puzzle, Settings }
 import ./level { Level }
-import ./level_file
+import ./level_file { LevelFile }
 import ./maze { Maze }
 import ./space { Move, Pose, Tile }
 
@@ -83,6 +84,19 @@ fn idle_tiles(level: Level, maze: Maze, found: [DeadEnd]) -> Map<Tile, u8> {
   }
 
   letters
+}
+
+// Returns a level file, which begins with a comment on how it was made.
+pub fn generated(original: Puzzle, puzzle: Puzzle, settings: Settings) -> Text {
+  removed = original.level.floor.tiles().size - puzzle.level.floor.tiles().size
+  "// Seed {settings.seed} removed {removed.with_noun("tile", "tiles")}. The shortest solution has "
+    + "{move_count(puzzle.solution.size)}, up from {original.solution.size.with_commas()}.\n"
+    + LevelFile { level: puzzle.level, solution: puzzle.solution }.text()
+}
+
+pub fn nothing_harder(original: Puzzle, settings: Settings) -> Text {
+  within = if settings.max_moves is some(limit) { " within {move_count(limit)}" } else { "" }
+  "found no harder level{within}; this one takes {move_count(original.solution.size)}"
 }
 
 fn position_count(count: Int) -> Text { count.with_noun("position", "positions") }
