@@ -1,0 +1,31 @@
+#!/bin/sh
+# Runs the built program on floors and solutions that are far larger than a person would play.
+set -eu
+
+tiles() { head -c "$1" /dev/zero | tr '\0' '#'; }
+
+# Prints a level with an open, square floor, and the goal in its far corner.
+open_level() {
+  printf 'piece\n%b\nfloor\n' "$1"
+  yes "$(tiles "$2")" | head -n $(($2 - 1))
+  printf '%sG\nstart 0 0\n' "$(tiles $(($2 - 1)))"
+}
+
+# After a million rolls, the piece is exactly a million tiles along, and the right way up.
+printf 'piece\nD\nfloor\n%sG\nstart 0 0\n' "$(tiles 1000000)" > corridor
+"$PROGRAM" dead-ends corridor > out
+grep -qF '1,000,001 positions, with no dead end' out
+"$PROGRAM" solve corridor > out
+echo "solution $(tail -n 1 out)" >> corridor
+"$PROGRAM" replay corridor > out
+grep -qF '1000000 east: at 1000000,0; top faces up, north side north, mark down' out
+
+open_level U 300 > plain
+"$PROGRAM" solve plain > out
+grep -qF 'has 598 moves' out
+"$PROGRAM" dead-ends plain > out
+grep -qF '540,000 positions, with no dead end' out
+
+open_level '### .U.\n.#. ...' 30 > wide
+"$PROGRAM" generate wide --rounds 2 > harder
+"$PROGRAM" replay harder > out
