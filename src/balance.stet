@@ -67,7 +67,6 @@ fn swing(start: Ray, rays: [Ray]) -> Ray {
 
   var last = start
   for at, ray in rays {
-    invariant is_zero(start) or not is_zero(last)
     invariant every heading: Heading {
       if starts_behind(start, rays, heading) {
         is_last(last, rays) or (reach(heading, last) < 0 and is_last(last, rays[..at]))

@@ -34,14 +34,8 @@ pub fn harden(original: Puzzle, settings: Settings) -> Puzzle? {
     invariant is_draft(puzzle, original.level, settings) and are_spare(tiles, original.level)
 
     for is_there in [false, true] {
-      invariant is_draft(puzzle, original.level, settings) and are_spare(tiles, original.level)
-
       rng.shuffle(edit tiles)
-      for tile in tiles {
-        invariant is_draft(puzzle, original.level, settings)
-
-        puzzle.try_square(tile, is_there, settings)
-      }
+      for tile in tiles { puzzle.try_square(tile, is_there, settings) }
     }
 
     if puzzle.solution.size == settings.max_moves { break }

@@ -56,7 +56,6 @@ fn next_layer(
 
   var reached = List<Pose>()
   for at, from in layer {
-    invariant is_tree(level, visits) and is_layer(visits, reached, depth + 1)
     invariant has_grown(old visits, visits, depth + 1)
     invariant every pose in layer[..at] { is_expanded(level, visits, pose, depth) }
 
