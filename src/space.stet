@@ -50,6 +50,8 @@ spec fn is_cross_product(a: Cube, b: Cube, product: Cube) -> Bool {
     and product.z == a.x * b.y - a.y * b.x
 }
 
+spec fn dot(a: Cube, b: Cube) -> Int { a.x * b.x + a.y * b.y + a.z * b.z }
+
 pub fn Orientation.as_drawn() -> Orientation { Orientation {} }
 
 pub fn Orientation.tipped(self, move: Move) -> Orientation {
@@ -63,6 +65,10 @@ pub fn Orientation.tipped(self, move: Move) -> Orientation {
 
 // Returns the way that one of the piece's sides now faces.
 pub fn Orientation.facing(self, side: Side) -> Side {
+  claim result.step().x == dot(side.step(), @east.step())
+  claim result.step().y == dot(side.step(), @south.step())
+  claim result.step().z == dot(side.step(), @up.step())
+
   if side == @east { return :east }
   if side == @south { return :south }
   if side == @up { return :up }
