@@ -24,3 +24,21 @@
 5. A generated level is my level with only tiles removed. It's harder than mine, and it comes with
    a shortest solution that replays.
 6. Nothing that's called a dead end is on a real route to the goal, and no dead end is missed.
+
+## Other rules
+
+- A piece's cubes must be joined face to face. Empty rows, columns and layers around them are
+  dropped, so `start` places the cubes' own bounding box.
+- A mark that could never touch the floor is refused, and so is a start where the piece falls.
+- A start may be negative, and the piece may hang over the floor's edge. Floor rows may differ in
+  length, and all that's outside them is a gap.
+- A blank line ends a drawing, and only a comment may be indented. Comments take a whole line.
+- Moves may be in either case, with spaces between them.
+- A replay is judged by where its last move ends, even if it crossed the goal earlier. With no moves
+  and no `solution` line, it shows the start.
+- Only `replay` plays a file's `solution`. The other commands work one out afresh.
+- When positions are counted, orientations that look alike, mark included, are one position, and
+  play stops at the goal.
+- `dead-ends` answers as `solve` does for a level with no solution.
+- The same level, seed and options always generate the same level. Putting back any one removed tile
+  would shorten its solution. It may have more than one shortest solution.
