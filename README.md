@@ -130,5 +130,7 @@ That a generated level is harder is checked on every run, and if it isn't, no le
   compared on random levels with a separate model that moves each cube.
 - That the generator does find harder levels, and that each tile it removes closes a shortcut. It
   doesn't promise the hardest.
-- Reading and writing level files, and all that's printed. So tests show that a generated level
-  still replays once it has been printed and read back.
+- The few lines that the proofs take as definitions: where a cube is in a given position, whether a
+  square has a tile, and that home means the marked face on the goal. The model has its own.
+- Reading and writing level files, the exit codes and all that's printed. So only tests show that a
+  generated level still replays once it has been printed and read back.
