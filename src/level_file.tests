@@ -1,3 +1,6 @@
+import graph
+import random
+import ./model
 import ./samples { sample_level }
 
 const whole = "piece\n## .U\n#. ..\n\nfloor\n###\n#.G#\n\nstart 0 0\nsolution EN\n"
@@ -20,6 +23,91 @@ test "what's written reads back the same" (seed: Int, solution: List<Move>?) {
   expect again.level.piece.mark == file.level.piece.mark
   expect Level { ..again.level, piece: file.level.piece } == file.level
   expect again.solution == solution
+}
+
+// Draws some cubes, given by their middles in half units, in a box of three layers of 3 by 3.
+fn drawing(cubes: [model.Point], marked: model.Point, letter: Str) -> Text {
+  square = [1, 3, 5]
+  rows = square.map(y => {
+    layers = square.map(z => {
+      letters = square.map(x => {
+        if (x, y, z) == marked { letter } else if cubes.has((x, y, z)) { "#" } else { "." }
+      })
+
+      letters.join("")
+    })
+
+    layers.join(" ")
+  })
+
+  rows.join("\n")
+}
+
+// Each letter, and the step from the middle of a cube to the middle of that face.
+const faces = [
+  ("N", (0, -1, 0)),
+  ("S", (0, 1, 0)),
+  ("E", (1, 0, 0)),
+  ("W", (-1, 0, 0)),
+  ("U", (0, 0, 1)),
+  ("D", (0, 0, -1)),
+]
+
+fn plus(a: model.Point, b: model.Point) -> model.Point { (a.0 + b.0, a.1 + b.1, a.2 + b.2) }
+
+// Wanders through the box, and now and then jumps, which may leave the cubes unjoined.
+fn wandering_cubes(edit rng: random.Rng) -> List<model.Point> {
+  var cubes = List<model.Point>(), at = [rng.below(3), rng.below(3), rng.below(3)]
+  for _ in 0..=rng.below(16) {
+    cubes.push_unique((2 * at[0] + 1, 2 * at[1] + 1, 2 * at[2] + 1))
+    axis = rng.below(3)
+    at[axis] = if at[axis] == 1 or rng.below(8) == 0 { 2 * rng.below(2) } else { 1 }
+  }
+
+  cubes
+}
+
+test "the piece in play is the one that was drawn, and only a flawed one is refused" (seed: Int) {
+  var rng = random.new(seed)
+  cubes = wandering_cubes(edit rng)
+  marked = cubes[rng.below(cubes.size)]
+  (letter, out) = faces[rng.below(6)]
+
+  joined = graph.reachable([marked], cube => {
+    faces.map(((_, step)) => plus(cube, plus(step, step))).filter(other => cubes.has(other))
+  })
+
+  reaches = cubes.map(((x, y, z)) => x * out.0 + y * out.1 + z * out.2)
+  is_sunken = reaches.any(reach => reach > marked.0 * out.0 + marked.1 * out.1 + marked.2 * out.2)
+
+  // The cubes' own box starts at column 2 and row 1, on the floor.
+  shift = (
+    5 - cubes.map(cube => cube.0).sorted()[0],
+    3 - cubes.map(cube => cube.1).sorted()[0],
+    1 - cubes.map(cube => cube.2).sorted()[0],
+  )
+
+  drawn = model.Block {
+    cubes: cubes.map(cube => plus(cube, shift)).sorted(),
+    mark: plus(plus(marked, out), shift),
+  }
+
+  floor = Floor { rows: List.filled(4, List.filled(5, true)) }
+  text = "piece\n{drawing(cubes, marked, letter)}\nfloor\nG####\n{"#####\n".repeat(3)}start 2 1"
+  level = parse(text).level catch mistake {
+    if joined.size < cubes.size {
+      expect mistake.message == piece.Flaw.not_joined.message
+    } else if is_sunken {
+      expect mistake.message == piece.Flaw.sunken_mark.message
+    } else {
+      expect mistake.message == "the piece falls where it starts" and not model.stands(floor, drawn)
+    }
+
+    return
+  }
+
+  expect joined.size == cubes.size and not is_sunken and model.stands(floor, drawn)
+  expect model.start_of(level) == drawn
 }
 
 // Says what's wrong with the file once a part of it is replaced.

@@ -1,9 +1,10 @@
 // The game played the slow and obvious way, by moving each cube. It calls none of the real rules.
+import ./floor { Floor }
 import ./level { Level }
 import ./space { Move, Tile }
 
 // In half units, so that the middles of cubes and faces are whole numbers.
-type Point = (Int, Int, Int)
+pub type Point = (Int, Int, Int)
 
 // The middles of the cubes, sorted, and the middle of the marked face.
 pub data Block { cubes: List<Point>, mark: Point }
@@ -34,13 +35,20 @@ fn turned(point: Point, block: Block, move: Move) -> Point {
 // Returns none if the block falls.
 pub fn rolled(level: Level, block: Block, move: Move) -> Block? {
   cubes = block.cubes.map(cube => turned(cube, block, move)).sorted()
-  tiles = cubes
+  next = Block { cubes, mark: turned(block.mark, block, move) }
+  if stands(level.floor, next) { next } else { none }
+}
+
+pub fn support(floor: Floor, block: Block) -> List<Tile> {
+  block.cubes
     .filter(cube => cube.2 == 1)
     .map(cube => Tile { x: cube.0.floor_div(2), y: cube.1.floor_div(2) })
-    .filter(tile => level.floor.rows.get(tile.y) is some(row) and row.get(tile.x) == true)
-  center = (cubes.sum(cube => cube.0), cubes.sum(cube => cube.1))
-  if not is_inside_hull(center, 2 * cubes.size, tiles) { return none }
-  Block { cubes, mark: turned(block.mark, block, move) }
+    .filter(tile => floor.rows.get(tile.y) is some(row) and row.get(tile.x) == true)
+}
+
+pub fn stands(floor: Floor, block: Block) -> Bool {
+  center = (block.cubes.sum(cube => cube.0), block.cubes.sum(cube => cube.1))
+  is_inside_hull(center, 2 * block.cubes.size, support(floor, block))
 }
 
 // The hull's edges are the lines between two corners that have no corner on their outer side.

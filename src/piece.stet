@@ -4,7 +4,7 @@
 // build up over many rolls.
 import graph
 import ./balance { Center }
-import ./space { Cube, Move, Pose, Side, Tile }
+import ./space { Cube, Move, Orientation, Pose, Side, Tile }
 
 // One face of one cube.
 pub data Mark { cube: Cube, side: Side }
@@ -12,6 +12,7 @@ pub data Mark { cube: Cube, side: Side }
 // The cubes are counted from the corner of their bounding box, whose lengths are in `size`.
 pub type Piece { pub readonly cubes: List<Cube>, pub readonly size: Cube, pub readonly mark: Mark }
   claim @cubes.has(@mark.cube) and is_on_wall(@mark, @size)
+  claim @cubes.all_distinct(cube => cube)
   claim every cube in @cubes {
     0 <= cube.x < @size.x and 0 <= cube.y < @size.y and 0 <= cube.z < @size.z
   }
@@ -40,9 +41,27 @@ pub table Flaw | message: Str {
 // Empty space around the cubes is dropped.
 pub fn Piece.new(cubes: Set<Cube>, mark: Mark) -> Piece {
   require cubes.has(mark.cube)
+  claim if succeeds { result.is_shifted_from(cubes.keys(), mark) }
+  claim if fails :sunken_mark {
+    any cube in cubes { distance_toward(mark.side, mark.cube, cube) > 0 }
+  }
 
   if not is_joined(cubes, mark.cube) { fail Flaw.not_joined }
   boxed(cubes.keys(), mark)
+}
+
+// It has just these cubes, each once, and the same face of the same cube is marked. One shift takes
+// all of them to their places in the piece.
+pub spec fn Piece.is_shifted_from(self, drawn: [Cube], mark: Mark) -> Bool {
+  @mark.side == mark.side and @cubes.size == drawn.size and every i, cube in drawn {
+    @cubes[i].x - @mark.cube.x == cube.x - mark.cube.x
+      and @cubes[i].y - @mark.cube.y == cube.y - mark.cube.y
+      and @cubes[i].z - @mark.cube.z == cube.z - mark.cube.z
+  }
+}
+
+pub spec fn distance_toward(side: Side, from: Cube, to: Cube) -> Int {
+  space.dot(to, side.step()) - space.dot(from, side.step())
 }
 
 fn is_joined(cubes: Set<Cube>, first: Cube) -> Bool {
@@ -60,6 +79,11 @@ fn beside(cube: Cube, side: Side) -> Cube {
 
 fn boxed(cubes: [Cube], mark: Mark) -> Piece {
   require cubes.has(mark.cube)
+  proved require cubes.all_distinct(cube => cube)
+  claim if succeeds { result.is_shifted_from(cubes, mark) }
+  claim if fails {
+    any cube in cubes { distance_toward(mark.side, mark.cube, cube) > 0 }
+  }
 
   (west, east) = span(cubes.map(cube => cube.x))
   (north, south) = span(cubes.map(cube => cube.y))
@@ -195,4 +219,19 @@ pub proof fn hinge_is_on_the_bounding_box(piece: Piece, pose: Pose, move: Move) 
 
 pub proof fn rolls_back(piece: Piece, pose: Pose, move: Move) {
   claim piece.roll(piece.roll(pose, move), move.opposite()) == pose
+}
+
+// Until it's rolled, the piece lies as it was drawn. `roll` says where each cube goes from there.
+pub proof fn starts_as_drawn(piece: Piece, x: Int, y: Int, cube: Cube) {
+  spec placed = piece.place(cube, Pose { x, y, orientation: Orientation.as_drawn() })
+  claim placed.x == x + cube.x and placed.y == y + cube.y and placed.z == cube.z
+}
+
+// However it's turned, the step from one cube to another is the drawn one, turned the same way.
+pub proof fn never_bends(piece: Piece, pose: Pose, a: Cube, b: Cube) {
+  spec from = piece.place(a, pose)
+  spec to = piece.place(b, pose)
+  claim to.x - from.x == distance_toward(pose.orientation.east, a, b)
+  claim to.y - from.y == distance_toward(pose.orientation.south, a, b)
+  claim to.z - from.z == distance_toward(pose.orientation.up, a, b)
 }

@@ -50,7 +50,7 @@ spec fn is_cross_product(a: Cube, b: Cube, product: Cube) -> Bool {
     and product.z == a.x * b.y - a.y * b.x
 }
 
-spec fn dot(a: Cube, b: Cube) -> Int { a.x * b.x + a.y * b.y + a.z * b.z }
+pub spec fn dot(a: Cube, b: Cube) -> Int { a.x * b.x + a.y * b.y + a.z * b.z }
 
 pub fn Orientation.as_drawn() -> Orientation { Orientation {} }
 
