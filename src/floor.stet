@@ -4,6 +4,8 @@ import ./space { Tile }
 pub data Floor { rows: List<List<Bool>> }
 
 pub fn Floor.has(self, tile: Tile) -> Bool {
+  claim result == (@rows.get(tile.y) is some(row) and row.get(tile.x) == true)
+
   0 <= tile.y < @rows.size and 0 <= tile.x < @rows[tile.y].size and @rows[tile.y][tile.x]
 }
 
@@ -18,7 +20,7 @@ pub fn Floor.set(edit self, tile: Tile, is_there: Bool) {
 
 // Returns the tiles in reading order.
 pub fn Floor.tiles(self) -> List<Tile> {
-  claim every tile in result { @has(tile) }
+  claim every tile: Tile { result.has(tile) == @has(tile) }
 
   var tiles = List<Tile>()
   for y, row in @rows {

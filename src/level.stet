@@ -46,7 +46,14 @@ pub fn Level.step(self, pose: Pose, move: Move) -> Pose? {
   if @stands(next) { next } else { none }
 }
 
-pub fn Level.is_home(self, pose: Pose) -> Bool { @piece.marked_square(pose) == @goal }
+pub fn Level.is_home(self, pose: Pose) -> Bool {
+  // The marked cube is on the goal, with its marked face down.
+  claim result
+    == (pose.orientation.facing(@piece.mark.side) == :down
+      and @piece.place(@piece.mark.cube, pose) == Cube { x: @goal.x, y: @goal.y, z: 0 })
+
+  @piece.marked_square(pose) == @goal
+}
 
 // Whether these moves take the piece from a pose to the goal, without a fall. `returns` tells
 // the prover that a move whose coordinates overflow isn't a way home.

@@ -20,6 +20,13 @@ data Section { heading: Line, rows: List<Line> }
 fn Line.mistake(self, message: Str) -> Mistake { Mistake { line: @number, message } }
 
 pub fn parse(text: Str) -> LevelFile {
+  // Play starts with the piece standing as it was drawn, and the goal is a tile.
+  claim if succeeds {
+    result.level.stands(result.level.start)
+      and result.level.start.orientation == Orientation.as_drawn()
+      and result.level.floor.has(result.level.goal)
+  }
+
   sections = split_sections(text)
   piece = parse_piece(required(sections, :piece))
   (floor, goal) = parse_floor(required(sections, :floor))
@@ -103,6 +110,8 @@ fn parse_piece(section: Section) -> Piece {
 }
 
 fn parse_floor(section: Section) -> (Floor, Tile) {
+  claim if succeeds { result.0.has(result.1) }
+
   var goals = List<Tile>()
   for y, row in section.rows {
     for x, letter in row.text.bytes {
@@ -138,8 +147,16 @@ pub const bad_moves = "moves are written with the letters N, S, E and W"
 
 // Takes either case, and skips spaces.
 pub fn parse_moves(text: Str) -> List<Move>? {
+  claim every written: List<Move> {
+    if spells(text.bytes, written) { result == written }
+  }
+
   var moves = List<Move>()
-  for letter in text.bytes {
+  for at, letter in text.bytes {
+    invariant every written: List<Move> {
+      if spells(text.bytes, written) { moves == written[..at] }
+    }
+
     if letter.is_space() { continue }
     moves.push(try Move.all.first_where(move => move_letter(move) == letter.upper_ascii()))
   }
@@ -147,11 +164,19 @@ pub fn parse_moves(text: Str) -> List<Move>? {
   moves
 }
 
+pub spec fn spells(letters: [u8], moves: [Move]) -> Bool {
+  letters == moves.map(move => move_letter(move))
+}
+
 pub fn moves_text(moves: [Move]) -> Text {
+  claim spells(result.bytes, moves)
+
   var text = ""
   for move in moves { text.push(move_letter(move)) }
   text
 }
+
+pub proof fn moves_read_back(moves: List<Move>) { claim parse_moves(moves_text(moves)) == moves }
 
 pub fn LevelFile.text(self) -> Text {
   require @level.start.orientation == Orientation.as_drawn()

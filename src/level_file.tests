@@ -25,6 +25,12 @@ test "what's written reads back the same" (seed: Int, solution: List<Move>?) {
   expect again.solution == solution
 }
 
+test "moves may be in either case, with spaces between them" {
+  expect parse_moves(" n S\te  W ") == [:north, :south, :east, :west]
+  expect parse_moves("") == []
+  expect parse_moves("N,S") is none
+}
+
 // Draws some cubes, given by their middles in half units, in a box of three layers of 3 by 3.
 fn drawing(cubes: [model.Point], marked: model.Point, letter: Str) -> Text {
   square = [1, 3, 5]
