@@ -114,6 +114,9 @@ test "the piece in play is the one that was drawn, and only a flawed one is refu
 
   expect joined.size == cubes.size and not is_sunken and model.stands(floor, drawn)
   expect model.start_of(level) == drawn
+
+  // generate checks this of what it prints, so it has to hold down to the order of the cubes.
+  expect parse(LevelFile { level, solution: none }.text()).level == level
 }
 
 // Says what's wrong with the file once a part of it is replaced.

@@ -78,6 +78,16 @@ fn list_dead_ends(level: Level, print: fn([u8]) fails io.Error) -> Bool {
 
 // Failures go to standard error, since the output is usually saved as a level.
 fn generate(level: Level, options: GenerateOptions) -> Text {
+  // This is about the text, since that's what will be played.
+  claim if succeeds {
+    file = level_file.parse(result)
+    generator.is_cut_from(file.level, level)
+      and file.solution is some(moves)
+      and solver.is_shortest(file.level, moves)
+      and (any easier: List<Move> { level.is_solved_by(easier) and easier.size < moves.size })
+      and if options.max_moves is some(limit) { moves.size <= limit }
+  }
+
   solution = solver.shortest_solution(level) else fail Failure.nothing_generated(
     "the level has no solution; solve shows where a goal could go"
   )

@@ -1,5 +1,7 @@
 // These tests run the real main on a simulated machine.
 import server/scenarios { CommandResult, run_command, start_command }
+import ./model
+import ./samples { sample_level }
 
 // An L of three cubes, with the mark on the end of one arm.
 const ell = "piece\n#E\n#.\n\nfloor\n##G#\n####\n\nstart 0 0\n"
@@ -115,6 +117,30 @@ test "what generate prints is a level that replays, and that solve agrees with" 
   })
 }
 
+test "generate prints the given file, with only tiles removed and a solution added" (
+  sample: Int,
+  seed: Int,
+) {
+  given = LevelFile { level: sample_level(sample), solution: none }.text()
+  level = level_file.parse(given).level
+  printed = generate(level, GenerateOptions { seed, rounds: 2, max_moves: none }) catch _ { return }
+
+  (comment, some(rest)) = printed.cut('\n') else panic("it begins with a comment")
+  (drawn, some(letters)) = rest.cut_text("solution ") else panic("it ends with a solution")
+  expect drawn.size == given.size
+  changed = List.filled_by(given.size, at => at).filter(at => drawn[at] != given[at])
+  floor_begins = given.find_bytes("floor") else panic("it has a floor")
+  expect changed.all(at => at > floor_begins and given[at] == '#' and drawn[at] == '.')
+
+  harder = level_file.parse(printed).level
+  moves = level_file.parse_moves(letters) else panic("they're moves")
+  before = model.fewest_moves(level) else panic("it has a solution")
+  expect model.wins(harder, moves) and model.fewest_moves(harder) == moves.size
+  expect comment
+    == "// Seed {seed} removed {changed.size.with_noun("tile", "tiles")}. "
+      + "The shortest solution has {moves.size} moves, up from {before}."
+}
+
 test "generate prints no level if it has none that's harder" with scenarios {
   with_tool(() => {
     expect run_command("generate ell --max-moves 1") == CommandResult {
@@ -125,6 +151,11 @@ test "generate prints no level if it has none that's harder" with scenarios {
     expect run_command("generate -", input: "piece\nD\nfloor\n#G\nstart 0 0") == CommandResult {
       exit_code: 1,
       stderr: "oddblock: the level has no solution; solve shows where a goal could go\n",
+    }
+
+    expect run_command("generate -", input: "piece\nD\nfloor\n####G\nstart 0 0") == CommandResult {
+      exit_code: 1,
+      stderr: "oddblock: found no harder level; this one takes 4 moves\n",
     }
 
     expect run_command("generate ell --rounds 0").exit_code == 2

@@ -86,12 +86,23 @@ fn idle_tiles(level: Level, maze: Maze, found: [DeadEnd]) -> Map<Tile, u8> {
   letters
 }
 
-// Returns a level file, which begins with a comment on how it was made.
+// Returns a level file, which begins with a comment on how it was made. The piece has to have come
+// from a file, so that its cubes are in the order that they'll be read back in.
 pub fn generated(original: Puzzle, puzzle: Puzzle, settings: Settings) -> Text {
+  claim level_file.parse(result) == LevelFile { level: puzzle.level, solution: puzzle.solution }
+
+  file = LevelFile { level: puzzle.level, solution: puzzle.solution }
   removed = original.level.floor.tiles().size - puzzle.level.floor.tiles().size
-  "// Seed {settings.seed} removed {removed.with_noun("tile", "tiles")}. The shortest solution has "
-    + "{move_count(puzzle.solution.size)}, up from {original.solution.size.with_commas()}.\n"
-    + LevelFile { level: puzzle.level, solution: puzzle.solution }.text()
+  text = "// Seed {settings.seed} removed {removed.with_noun("tile", "tiles")}. "
+    + "The shortest solution has {move_count(puzzle.solution.size)}, "
+    + "up from {original.solution.size.with_commas()}.\n{file.text()}"
+
+  if not reads_as(text, file) { panic("a level reads back as it was written") }
+  text
+}
+
+fn reads_as(text: Str, file: LevelFile) -> Bool {
+  (level_file.parse(text) == file) catch _ { false }
 }
 
 pub fn nothing_harder(original: Puzzle, settings: Settings) -> Text {
