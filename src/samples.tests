@@ -5,10 +5,10 @@ import ./level { Level }
 import ./piece { Mark, Piece }
 import ./space { Cube, Move, Orientation, Pose, Side, Tile }
 
-// Grows a piece of one to six cubes.
-fn sample_piece(edit rng: random.Rng) -> Piece {
+// Grows a piece of one cube or more.
+fn sample_piece(edit rng: random.Rng, most_cubes: Int) -> Piece {
   var cubes = Set.of([Cube { x: 0, y: 0, z: 0 }])
-  for _ in 0..rng.below(6) {
+  for _ in 0..rng.below(most_cubes) {
     from = cubes.keys()[rng.below(cubes.size)]
     step = Side.all[rng.below(6)].step()
     cubes.add(Cube { x: from.x + step.x, y: from.y + step.y, z: from.z + step.z })
@@ -22,7 +22,7 @@ fn sample_piece(edit rng: random.Rng) -> Piece {
 
 // Returns a level whose piece stands at the start. Most often the goal is a tile that a random walk
 // put the mark on, since few others can be reached.
-pub fn sample_level(seed: Int) -> Level {
+pub fn sample_level(seed: Int, most_cubes: Int = 6) -> Level {
   var rng = random.new(seed)
   loop {
     width = 3 + rng.below(5)
@@ -37,7 +37,7 @@ pub fn sample_level(seed: Int) -> Level {
       orientation: Orientation.as_drawn(),
     }
 
-    var level = Level { piece: sample_piece(edit rng), floor, start, goal }
+    var level = Level { piece: sample_piece(edit rng, most_cubes), floor, start, goal }
     if not level.stands(start) { continue }
 
     var pose = start
