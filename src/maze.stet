@@ -1,8 +1,7 @@
 // Every position that the piece can reach, and the moves between them.
-import graph
 import ./level { Level }
-import ./piece { Piece }
-import ./space { Cube, Move, Orientation, Pose, Side, Tile }
+import ./look
+import ./space { Move, Pose, Tile }
 
 // The last move of a shortest route to a position. `from` is an index in Maze.positions.
 pub data Arrival { from: Int, move: Move }
@@ -18,7 +17,7 @@ pub data Position {
 pub type Maze { pub readonly positions: List<Position> }
 
 pub fn explore(level: Level) -> Maze {
-  twins = look_alikes(level.piece)
+  twins = look.twins(level.piece)
   start = Pose { ..level.start, orientation: twins[level.start.orientation] }
   var positions: List<Position> = [Position { pose: start, distance: 0, arrival: none }]
   var indexes = Map.of_pairs([(start, 0)]), from = 0
@@ -41,24 +40,6 @@ pub fn explore(level: Level) -> Maze {
   }
 
   Maze { positions }
-}
-
-// A symmetrical piece looks the same in several orientations, which are one position to a player.
-// This maps each orientation to the first of those that look like it.
-fn look_alikes(piece: Piece) -> Map<Orientation, Orientation> {
-  var first_with_look = Map<(List<(Int, Int, Int)>, Cube, Side), Orientation>()
-  var twins = Map<Orientation, Orientation>()
-  for orientation in graph.reachable(
-    [Orientation.as_drawn()],
-    o => Move.all.map(m => o.tipped(m)),
-  ) {
-    pose = Pose { x: 0, y: 0, orientation }
-    cubes = piece.cubes.map(cube => piece.place(cube, pose)).map(cube => (cube.x, cube.y, cube.z))
-    look = (cubes.sorted(), piece.place(piece.mark.cube, pose), orientation.facing(piece.mark.side))
-    twins[orientation] = first_with_look.get_or_insert(look, orientation)
-  }
-
-  twins
 }
 
 pub fn Maze.has_home(self, level: Level) -> Bool {
