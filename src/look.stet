@@ -8,12 +8,7 @@ import ./space { Cube, Move, Orientation, Pose, Side, Tile }
 
 // Maps each orientation to the first of those that look like it.
 pub fn twins(piece: Piece) -> Map<Orientation, Orientation> {
-  claim every orientation, twin in result { are_twins(piece, orientation, twin) }
-  claim every a, twin_of_a in result {
-    every b, twin_of_b in result {
-      if are_twins(piece, a, b) { twin_of_a == twin_of_b }
-    }
-  }
+  claim sorts_by_look(piece, result)
 
   var first_with_look = Map<Look, Orientation>(), found = Map<Orientation, Orientation>()
   for orientation in graph.reachable(
@@ -30,6 +25,14 @@ pub fn twins(piece: Piece) -> Map<Orientation, Orientation> {
 
   proof looks_tell_twins(piece)
   found
+}
+
+pub spec fn sorts_by_look(piece: Piece, firsts: Map<Orientation, Orientation>) -> Bool {
+  every a, first in firsts {
+    are_twins(piece, a, first) and every b, other in firsts {
+      if are_twins(piece, a, b) { first == other }
+    }
+  }
 }
 
 // The cubes are sorted.

@@ -1,0 +1,64 @@
+part of maze
+
+// The index leads to each position, whose orientation is the first of its look.
+spec fn is_indexed(
+  twins: Map<Orientation, Orientation>,
+  positions: [Position],
+  indexes: Map<Pose, Int>,
+) -> Bool {
+  (every index, position in positions { indexes.get(position.pose) == index })
+    and every pose, index in indexes {
+      0 <= index < positions.size
+        and positions[index].pose == pose
+        and is_first(twins, pose.orientation)
+    }
+}
+
+spec fn is_first(twins: Map<Orientation, Orientation>, orientation: Orientation) -> Bool {
+  any _, first in twins { first == orientation }
+}
+
+proof fn firsts_differ(
+  piece: Piece,
+  twins: Map<Orientation, Orientation>,
+  a: Orientation,
+  b: Orientation,
+) {
+  require look.sorts_by_look(piece, twins),
+    is_first(twins, a),
+    is_first(twins, b),
+    look.are_twins(piece, a, b)
+  claim a == b
+
+  if twins.entry_list().first_where(entry => entry.value == a) is some(like_a)
+      and twins.entry_list().first_where(entry => entry.value == b) is some(like_b) {
+    look.is_an_equivalence(piece, like_a.key, a, b)
+    look.is_an_equivalence(piece, like_b.key, b, a)
+    look.is_an_equivalence(piece, like_a.key, b, like_b.key)
+  }
+}
+
+proof fn one_of_each_look(
+  level: Level,
+  twins: Map<Orientation, Orientation>,
+  positions: [Position],
+  indexes: Map<Pose, Int>,
+) {
+  require look.sorts_by_look(level.piece, twins), is_indexed(twins, positions, indexes)
+  claim are_different(level, positions)
+
+  prove every i in 0..positions.size {
+    every j in 0..positions.size {
+      if look.are_alike(level.piece, positions[i].pose, positions[j].pose) { i == j }
+    }
+  } by {
+    firsts_differ(level.piece, twins, positions[i].pose.orientation, positions[j].pose.orientation)
+  }
+}
+
+// Links stay right while the list grows, since no pose moves.
+proof fn stay_linked(level: Level, before: [Position], after: [Position], position: Position) {
+  require before.size <= after.size, every i in 0..before.size { before[i].pose == after[i].pose }
+  require is_linked(level, before, position)
+  claim is_linked(level, after, position)
+}
