@@ -66,6 +66,10 @@ pub spec fn Level.leads_home(self, pose: Pose, moves: [Move]) -> Bool {
 
 pub spec fn Level.is_solved_by(self, moves: [Move]) -> Bool { @leads_home(@start, moves) }
 
+pub spec fn Level.has_no_solution(self) -> Bool {
+  every moves: List<Move> { not @is_solved_by(moves) }
+}
+
 // How a replay ends. `fell` holds the number of the move, from 1.
 pub type Ending = home | fell(Int) | elsewhere
 

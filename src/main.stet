@@ -38,7 +38,7 @@ Options is cli.Cli { command as "COMMAND" }
 ReplayOptions is cli.Cli
 GenerateOptions is cli.Cli
 
-type Failure = bad_input(Text) | nothing_generated(Text)
+type Failure = bad_input(Text) | unsolvable | nothing_harder(Text)
 
 fn read_level(file: cli.FileOrDash) -> LevelFile {
   bytes = io.reader_or_stdin(file.path()).read_all() catch e { fail Failure.bad_input("{e}") }
@@ -56,6 +56,9 @@ fn moves_to_replay(given: Text?, file: LevelFile) -> List<Move> {
 
 // Each command returns whether its answer is yes: that there's a solution, for example.
 fn solve(level: Level, print: fn([u8]) fails io.Error) -> Bool {
+  claim before report.solution(shown) { solver.is_shortest(level, shown) }
+  claim if succeeds { result == not level.has_no_solution() }
+
   moves = solver.shortest_solution(level) else {
     print(report.no_solution(level, maze.explore(level)))
     return false
@@ -66,6 +69,8 @@ fn solve(level: Level, print: fn([u8]) fails io.Error) -> Bool {
 }
 
 fn list_dead_ends(level: Level, print: fn([u8]) fails io.Error) -> Bool {
+  claim if succeeds and not result { level.has_no_solution() }
+
   reached = maze.explore(level)
   if not reached.has_home(level) {
     print(report.no_solution(level, reached))
@@ -78,6 +83,8 @@ fn list_dead_ends(level: Level, print: fn([u8]) fails io.Error) -> Bool {
 
 // Failures go to standard error, since the output is usually saved as a level.
 fn generate(level: Level, options: GenerateOptions) -> Text {
+  claim (fails :unsolvable) == level.has_no_solution()
+
   // This is about the text, since that's what will be played.
   claim if succeeds {
     file = level_file.parse(result)
@@ -88,14 +95,11 @@ fn generate(level: Level, options: GenerateOptions) -> Text {
       and if options.max_moves is some(limit) { moves.size <= limit }
   }
 
-  solution = solver.shortest_solution(level) else fail Failure.nothing_generated(
-    "the level has no solution; solve shows where a goal could go"
-  )
-
+  solution = solver.shortest_solution(level) else fail Failure.unsolvable
   original = Puzzle { level, solution }
   settings = Settings { seed: options.seed, rounds: options.rounds, max_moves: options.max_moves }
   puzzle = generator.harden(original, settings)
-    else fail Failure.nothing_generated(report.nothing_harder(original, settings))
+    else fail Failure.nothing_harder(report.nothing_harder(original, settings))
 
   report.generated(original, puzzle, settings)
 }
@@ -124,7 +128,9 @@ fn main() -> u8 {
   var is_yes = false
   io.with_stdout(print => { is_yes = run(options.command, print) }) catch e {
     return match e {
-      Failure(:nothing_generated(message)) => report_error(1, message)
+      Failure(:unsolvable) =>
+        report_error(1, "the level has no solution; solve shows where a goal could go")
+      Failure(:nothing_harder(message)) => report_error(1, message)
       Failure(:bad_input(message)) => report_error(2, message)
       io.Error(lost) => report_error(3, "the output is incomplete: {lost.text()}")
     }

@@ -105,6 +105,18 @@ test "dead-ends lists the wrong turns, and maps the tiles that lead nowhere" wit
   })
 }
 
+test "solve and dead-ends both say that there's no solution just when the model finds none" (
+  seed: Int,
+) {
+  level = sample_level(seed)
+  var solved = List<u8>(), listed = List<u8>()
+  is_solvable = model.fewest_moves(level) is not none
+  expect solve(level, text => solved.extend(text)) == is_solvable
+  expect list_dead_ends(level, text => listed.extend(text)) == is_solvable
+  expect listed.starts_with("There's no solution") == not is_solvable
+  if not is_solvable { expect listed == solved }
+}
+
 test "what generate prints is a level that replays, and that solve agrees with" with scenarios {
   with_tool(() => {
     open_floor = "piece\n#E\n#.\nfloor\n{"#######\n".repeat(5)}######G\nstart 0 0"

@@ -43,6 +43,8 @@ pub fn solution(moves: [Move]) -> Text {
 
 // An odd shape can put its mark on few tiles, so this shows the designer where a goal could go.
 pub fn no_solution(level: Level, maze: Maze) -> Text {
+  proved require level.has_no_solution() and maze.is_of(level)
+
   landings = maze.landings(level)
   reached = "There's no solution. The piece can reach {position_count(maze.positions.size)}"
   if landings.is_empty() { return "{reached}, and its mark lands on no tile.\n" }

@@ -9,9 +9,7 @@ data Visit { depth: Int, from: Pose, move: Move }
 
 pub fn shortest_solution(level: Level) -> List<Move>? {
   claim if result is some(moves) { is_shortest(level, moves) }
-  claim if result is none {
-    every moves: List<Move> { not level.is_solved_by(moves) }
-  }
+  claim if result is none { level.has_no_solution() }
 
   var visits = Map<Pose, Visit>()
   visits[level.start] = Visit { depth: 0, from: level.start, move: :north }

@@ -62,3 +62,43 @@ proof fn stay_linked(level: Level, before: [Position], after: [Position], positi
   require is_linked(level, before, position)
   claim is_linked(level, after, position)
 }
+
+// Wherever some moves take the piece, it looks like a position of the maze.
+proof fn stays_in_maze(level: Level, maze: Maze, index: Int, pose: Pose, moves: [Move]) {
+  require maze.is_of(level), 0 <= index < maze.positions.size, level.leads_home(pose, moves)
+  require look.are_alike(level.piece, pose, maze.positions[index].pose)
+  claim any position in maze.positions { level.is_home(position.pose) }
+  decreases moves.size
+
+  here = maze.positions[index]
+  prove is_linked(level, maze.positions, here)
+  if level.is_home(here.pose) { return }
+  move = moves.first() else {
+    look.arrive_alike(level, pose, here.pose)
+    return
+  }
+
+  prove is_followed(level, maze.positions, here.pose, move, here.neighbors)
+  look.step_alike(level, pose, here.pose, move)
+  if level.step(pose, move) is some(next)
+      and level.step(here.pose, move) is some(like_next)
+      and here.neighbors.first_where(
+        to => 0 <= to < maze.positions.size
+          and is_played(level, here.pose, move, maze.positions[to].pose)
+      ) is some(to) {
+    there = maze.positions[to].pose
+    look.is_an_equivalence(level.piece, next.orientation, like_next.orientation, there.orientation)
+    stays_in_maze(level, maze, to, next, moves[1..])
+  }
+}
+
+proof fn no_way_home(level: Level, maze: Maze) {
+  require maze.is_of(level)
+  claim every moves: List<Move> {
+    if level.is_solved_by(moves) {
+      any position in maze.positions { level.is_home(position.pose) }
+    }
+  } by {
+    stays_in_maze(level, maze, 0, level.start, moves)
+  }
+}
