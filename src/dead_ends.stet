@@ -5,6 +5,7 @@
 import graph { Graph }
 import ./level { Level }
 import ./maze { Maze }
+import ./ranking
 
 pub data DeadEnd {
   // Indexes in the maze, nearest first. So the route to the first ends with the wrong turn.
@@ -17,7 +18,7 @@ pub data DeadEnd {
 pub fn find(level: Level, maze: Maze) -> List<DeadEnd> {
   require maze.has_home(level)
 
-  is_dead = mark_dead(level, maze)
+  is_dead = ranking.rank(level, maze).map(rank => rank is none)
   within = Graph.filled_by(maze.positions.size, (edit links, from) => {
     if is_dead[from] {
       links.add_all(maze.positions[from].neighbors.filter(to => is_dead[to]))
@@ -34,30 +35,4 @@ fn dead_end(maze: Maze, take positions: List<Int>) -> DeadEnd {
   nearest = maze.positions[positions[0]]
   farthest = maze.positions[positions[positions.size - 1]]
   DeadEnd { positions, depth: farthest.distance - nearest.distance + 1 }
-}
-
-// A position is on a real route if it has a way to the start and a way to the goal that share no
-// position. By Menger's theorem, that's when no single position cuts it off from both. So give the
-// start and the goal a common root, and see which positions nothing but the root dominates.
-fn mark_dead(level: Level, maze: Maze) -> List<Bool> {
-  is_home = maze.positions.map(position => level.is_home(position.pose))
-
-  // The piece may be home in several poses, but a route ends at the first, so one node stands for
-  // all.
-  goal = maze.positions.size
-  root = goal + 1
-  var links = Graph.of(maze.positions, (edit out, position) => out.add_all(position.neighbors))
-  for index, position in maze.positions {
-    if position.neighbors.any(to => is_home[to]) { links.add(index) }
-  }
-
-  links.end_node()
-  links.add_all([0, goal])
-  links.end_node()
-
-  dominators = links.dominators(root)
-  List.filled_by(
-    goal,
-    index => not is_home[index] and dominators.immediate_dominator(index) != root,
-  )
 }
