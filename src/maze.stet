@@ -84,6 +84,10 @@ pub spec fn is_next(level: Level, from: Pose, to: Pose) -> Bool {
   any move: Move { is_played(level, from, move, to) }
 }
 
+pub spec fn Maze.looks_like(self, level: Level, pose: Pose, index: Int) -> Bool {
+  @positions.get(index) is some(position) and look.are_alike(level.piece, pose, position.pose)
+}
+
 pub fn explore(level: Level) -> Maze {
   claim result.is_of(level)
 

@@ -65,8 +65,7 @@ proof fn stay_linked(level: Level, before: [Position], after: [Position], positi
 
 // Wherever some moves take the piece, it looks like a position of the maze.
 proof fn stays_in_maze(level: Level, maze: Maze, index: Int, pose: Pose, moves: [Move]) {
-  require maze.is_of(level), 0 <= index < maze.positions.size, level.leads_home(pose, moves)
-  require look.are_alike(level.piece, pose, maze.positions[index].pose)
+  require maze.is_of(level), maze.looks_like(level, pose, index), level.leads_home(pose, moves)
   claim any position in maze.positions { level.is_home(position.pose) }
   decreases moves.size
 
@@ -78,17 +77,12 @@ proof fn stays_in_maze(level: Level, maze: Maze, index: Int, pose: Pose, moves: 
     return
   }
 
-  prove is_followed(level, maze.positions, here.pose, move, here.neighbors)
-  look.step_alike(level, pose, here.pose, move)
-  if level.step(pose, move) is some(next)
-      and level.step(here.pose, move) is some(like_next)
-      and here.neighbors.first_where(
-        to => 0 <= to < maze.positions.size
-          and is_played(level, here.pose, move, maze.positions[to].pose)
-      ) is some(to) {
-    there = maze.positions[to].pose
-    look.is_an_equivalence(level.piece, next.orientation, like_next.orientation, there.orientation)
-    stays_in_maze(level, maze, to, next, moves[1..])
+  if level.step(pose, move) is some(next) {
+    look.is_an_equivalence(level.piece, next.orientation, next.orientation, next.orientation)
+    follows_move(level, maze, index, pose, move, next)
+    if here.neighbors.first_where(to => maze.looks_like(level, next, to)) is some(to) {
+      stays_in_maze(level, maze, to, next, moves[1..])
+    }
   }
 }
 
@@ -100,5 +94,43 @@ proof fn no_way_home(level: Level, maze: Maze) {
     }
   } by {
     stays_in_maze(level, maze, 0, level.start, moves)
+  }
+}
+
+// The maze has each move of real play, though it may hold the piece in a look-alike orientation.
+pub proof fn has_every_move(level: Level, maze: Maze, index: Int, from: Pose, to: Pose) {
+  require maze.is_of(level), maze.looks_like(level, from, index), is_next(level, from, to)
+  claim any next in maze.positions[index].neighbors { maze.looks_like(level, to, next) }
+
+  prove is_linked(level, maze.positions, maze.positions[index])
+
+  if Move.all.first_where(move => is_played(level, from, move, to)) is some(move) {
+    look.arrive_alike(level, from, maze.positions[index].pose)
+    if level.step(from, move) is some(next) {
+      look.is_an_equivalence(level.piece, next.orientation, to.orientation, to.orientation)
+      follows_move(level, maze, index, from, move, to)
+    }
+  }
+}
+
+proof fn follows_move(level: Level, maze: Maze, index: Int, from: Pose, move: Move, to: Pose) {
+  require maze.is_of(level), maze.looks_like(level, from, index)
+  require level.is_home(maze.positions[index].pose) returns _,
+    not level.is_home(maze.positions[index].pose)
+  require level.step(from, move) returns _
+  require level.step(from, move) is some(next) and look.are_alike(level.piece, to, next)
+  claim any next in maze.positions[index].neighbors { maze.looks_like(level, to, next) }
+
+  here = maze.positions[index]
+  prove is_linked(level, maze.positions, here)
+  prove is_followed(level, maze.positions, here.pose, move, here.neighbors)
+  look.step_alike(level, from, here.pose, move)
+  if level.step(from, move) is some(next)
+      and level.step(here.pose, move) is some(like_next)
+      and here.neighbors.first_where(other => maze.looks_like(level, like_next, other))
+        is some(other) {
+    there = maze.positions[other].pose.orientation
+    look.is_an_equivalence(level.piece, next.orientation, like_next.orientation, there)
+    look.is_an_equivalence(level.piece, to.orientation, next.orientation, there)
   }
 }
