@@ -53,6 +53,8 @@ pub fn no_solution(level: Level, maze: Maze) -> Text {
 }
 
 pub fn dead_end_list(level: Level, maze: Maze, found: [DeadEnd]) -> Text {
+  proved require maze.is_of(level) and dead_ends.are_all_of(found, level, maze)
+
   var text = "The piece can reach {position_count(maze.positions.size)}, "
   if found.is_empty() {
     text.add("with no dead end.\n")

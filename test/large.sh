@@ -20,6 +20,12 @@ echo "solution $(tail -n 1 out)" >> corridor
 "$PROGRAM" replay corridor > out
 grep -qF '1000000 east: at 1000000,0; top faces up, north side north, mark down' out
 
+# Starting near the goal leaves the rest of the corridor as one very deep dead end.
+printf 'piece\nD\nfloor\n%sG\nstart 999996 0\n' "$(tiles 1000000)" > behind
+"$PROGRAM" dead-ends behind > out
+grep -qF 'with 999,996 in 1 dead end.' out
+grep -qx '   999996  999996  W' out
+
 open_level U 300 > plain
 "$PROGRAM" solve plain > out
 grep -qF 'has 598 moves' out
