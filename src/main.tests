@@ -117,6 +117,19 @@ test "solve and dead-ends both say that there's no solution just when the model 
   if not is_solvable { expect listed == solved }
 }
 
+test "the moves that solve prints win in the model, and are as few as can be" (seed: Int) {
+  level = sample_level(seed)
+  fewest = model.fewest_moves(level) else return
+  var printed = List<u8>()
+  expect solve(level, text => printed.extend(text))
+  (heading, letters) = (printed.utf8() else panic("it's text")).cut('\n')
+  moves = level_file.parse_moves(letters else "") else panic("they're moves")
+  expect model.wins(level, moves) and moves.size == fewest
+  if fewest > 0 {
+    expect heading.ends_with(" has {fewest.with_noun("move", "moves")}:")
+  }
+}
+
 test "what generate prints is a level that replays, and that solve agrees with" with scenarios {
   with_tool(() => {
     open_floor = "piece\n#E\n#.\nfloor\n{"#######\n".repeat(5)}######G\nstart 0 0"

@@ -32,10 +32,14 @@ fn turned(point: Point, block: Block, move: Move) -> Point {
   }
 }
 
+pub fn tipped(block: Block, move: Move) -> Block {
+  cubes = block.cubes.map(cube => turned(cube, block, move)).sorted()
+  Block { cubes, mark: turned(block.mark, block, move) }
+}
+
 // Returns none if the block falls.
 pub fn rolled(level: Level, block: Block, move: Move) -> Block? {
-  cubes = block.cubes.map(cube => turned(cube, block, move)).sorted()
-  next = Block { cubes, mark: turned(block.mark, block, move) }
+  next = tipped(block, move)
   if stands(level.floor, next) { next } else { none }
 }
 

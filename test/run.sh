@@ -40,6 +40,12 @@ for seed in 1 2 3; do
   expect_text out "has ${#moves} moves"
 done
 
+# A level that couldn't be saved mustn't look like a success.
+if [ -w /dev/full ]; then
+  expect_exit 3 sh -c '"$0" generate "$1" > /dev/full' "$PROGRAM" "$levels/tower.txt"
+  expect_text err 'the output is incomplete'
+fi
+
 expect_exit 2 "$PROGRAM" replay missing
 expect_text err 'no such file or folder'
 
