@@ -66,8 +66,6 @@ fn reasons_for(maze: Maze, found: [DeadEnd], ranks: [Int?]) -> List<Reason> {
 
   var doors: List<Int?> = List.filled(ranks.size, none)
   for at, dead_end in found {
-    invariant every index, door in doors { (door is not none) == lists(found[..at], index) }
-
     way_in = maze.positions[dead_end.positions[0]].arrival else panic("the start is on every route")
     for done, dead in dead_end.positions {
       invariant every index, door in doors {

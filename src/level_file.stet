@@ -152,11 +152,7 @@ pub fn parse_moves(text: Str) -> List<Move>? {
   }
 
   var moves = List<Move>()
-  for at, letter in text.bytes {
-    invariant every written: List<Move> {
-      if spells(text.bytes, written) { moves == written[..at] }
-    }
-
+  for letter in text.bytes {
     if letter.is_space() { continue }
     moves.push(try Move.all.first_where(move => move_letter(move) == letter.upper_ascii()))
   }

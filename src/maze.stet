@@ -97,19 +97,12 @@ pub fn explore(level: Level) -> Maze {
   var indexes = Map<Pose, Int>(), from = 0
   indexes[start] = 0
   while from < positions.size {
-    invariant 0 <= from <= positions.size and positions.size > 0 and positions[0].pose == start
+    // The positions before `from` have their neighbors, and the rest are waiting for theirs.
     invariant is_indexed(twins, positions, indexes) and are_reached(level, positions)
     invariant every done in 0..from { is_linked(level, positions, positions[done]) }
 
-    spec before = positions
     neighbors = expand(level, twins, edit positions, edit indexes, from)
-    spec grown = positions
     positions[from].neighbors = neighbors
-    prove every done in 0..from { is_linked(level, positions, positions[done]) } by {
-      stay_linked(level, before, positions, positions[done])
-    }
-
-    proof stay_linked(level, grown, positions, positions[from])
     from += 1
   }
 
@@ -136,7 +129,6 @@ fn expand(
   if level.is_home(here) { return neighbors }
   for tried, move in Move.all {
     invariant is_indexed(twins, positions, indexes) and are_reached(level, positions)
-    invariant (old positions).is_prefix_of(positions)
     invariant every to in neighbors {
       0 <= to < positions.size and is_next(level, here, positions[to].pose)
     }

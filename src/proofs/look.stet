@@ -80,10 +80,7 @@ proof fn facing_tips(turned: Orientation, side: Side, move: Move) {
   spec after = turned.tipped(move).facing(side).step()
 
   // A direction turns as a spot does in a box of one cube.
-  claim (after.x, after.y, after.z)
-      == tipped_spot((before.x, before.y, before.z), move, 1, 1, 1) by {
-    cases move
-  }
+  claim (after.x, after.y, after.z) == tipped_spot((before.x, before.y, before.z), move, 1, 1, 1)
 }
 
 proof fn roll_alike(piece: Piece, a: Pose, b: Pose, move: Move) {
@@ -123,6 +120,8 @@ proof fn same_center(piece: Piece, a: Pose, b: Pose) {
     spots(piece, b.orientation),
     at => 2 * (a.x + at.0) + 1,
   )
+
+  // The same goes for y.
   permutation_sum(
     spots(piece, a.orientation),
     spots(piece, b.orientation),
@@ -141,7 +140,6 @@ proof fn stand_alike(level: Level, a: Pose, b: Pose) {
   require are_alike(level.piece, a, b), level.stands(a) returns _, level.stands(b) returns _
   claim level.stands(a) == level.stands(b)
 
-  is_an_equivalence(level.piece, a.orientation, b.orientation, a.orientation)
   same_center(level.piece, a, b)
   same_support(level, a, b)
   same_support(level, b, a)

@@ -56,13 +56,6 @@ proof fn one_of_each_look(
   }
 }
 
-// Links stay right while the list grows, since no pose moves.
-proof fn stay_linked(level: Level, before: [Position], after: [Position], position: Position) {
-  require before.size <= after.size, every i in 0..before.size { before[i].pose == after[i].pose }
-  require is_linked(level, before, position)
-  claim is_linked(level, after, position)
-}
-
 // Wherever some moves take the piece, it looks like a position of the maze.
 proof fn stays_in_maze(level: Level, maze: Maze, index: Int, pose: Pose, moves: [Move]) {
   require maze.is_of(level), maze.looks_like(level, pose, index), level.leads_home(pose, moves)

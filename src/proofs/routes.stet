@@ -184,6 +184,8 @@ proof fn route_is_path(level: Level, maze: Maze, poses: [Pose], size: Int) {
       level.start.orientation,
       maze.positions[0].pose.orientation,
     )
+
+    // So the route begins at what looks like position 0, and like no other.
     has_one_index(level, maze, poses[0], 0)
   } else {
     route_is_path(level, maze, poses, size - 1)
@@ -191,7 +193,7 @@ proof fn route_is_path(level: Level, maze: Maze, poses: [Pose], size: Int) {
   }
 }
 
-// Once a path is behind a door that it has passed, it can't get out to end on a route.
+// A path that starts and ends at ranked positions, and repeats none, never goes behind a door.
 proof fn stays_on_route(reasons: [Reason], path: [Int], at: Int) {
   require path.all_distinct(index => index), 0 <= at < path.size
   require is_live(reasons, path[0]), is_live(reasons, path[path.size - 1])
@@ -201,6 +203,8 @@ proof fn stays_on_route(reasons: [Reason], path: [Int], at: Int) {
 
   if at > 0 {
     stays_on_route(reasons, path, at - 1)
+
+    // The position before would be this one's door, and the path would pass it again.
     if not is_live(reasons, path[at]) { returns_to_door(reasons, path, at) }
   }
 }
@@ -226,7 +230,6 @@ proof fn route_is_ranked(level: Level, maze: Maze, reasons: [Reason], poses: [Po
   last = poses.size - 1
   route_is_path(level, maze, poses, poses.size)
   prove every i in 1..path.size { is_link(maze, path[i - 1], path[i]) }
-  prove every i in 0..path.size { 0 <= path[i] < reasons.size }
   prove every i in 0..path.size {
     every j in 0..i { path[i] != path[j] }
   } by {
@@ -236,10 +239,6 @@ proof fn route_is_ranked(level: Level, maze: Maze, reasons: [Reason], poses: [Po
   }
 
   look.arrive_alike(level, poses[last], maze.positions[path[last]].pose)
-  prove holds(level, maze, reasons, 0) and holds(level, maze, reasons, path[last])
-  prove every i in 1..path.size { is_allowed(reasons, path[i - 1], path[i]) } by {
-    prove holds(level, maze, reasons, path[i - 1])
-  }
 
   if poses.find_where(pose => maze.looks_like(level, pose, index)) is some(at) {
     has_one_index(level, maze, poses[at], index)
