@@ -25,8 +25,12 @@ pub fn shortest_solution(level: Level) -> List<Move>? {
     }
 
     spec before = visits
+    spec layer_before = layer
     layer = next_layer(level, edit visits, layer, depth)
     proof stays_expanded(level, before, visits, depth)
+
+    // The prover can do without this step, but only by its longest search.
+    proof searched_one_deeper(level, before, visits, layer_before, depth)
     depth += 1
   }
 

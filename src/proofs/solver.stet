@@ -64,6 +64,20 @@ proof fn stays_expanded(
   claim is_searched(level, after, depth)
 }
 
+proof fn searched_one_deeper(
+  level: Level,
+  before: Map<Pose, Visit>,
+  after: Map<Pose, Visit>,
+  layer: [Pose],
+  depth: Int,
+) {
+  require has_grown(before, after, depth + 1), is_layer(before, layer, depth)
+  require is_searched(level, after, depth)
+  require every pose in layer { level.is_home(pose) returns _ and not level.is_home(pose) }
+  require every pose in layer { is_expanded(level, after, pose, depth) }
+  claim is_searched(level, after, depth + 1)
+}
+
 // A move goes at most one layer deeper, so a way home has to climb through all the searched ones.
 proof fn way_home_is_long(
   level: Level,
