@@ -154,6 +154,7 @@ fn expand(
 }
 
 pub fn Maze.has_home(self, level: Level) -> Bool {
+  claim result == any position in @positions { level.is_home(position.pose) }
   claim if @is_of(level) and not result { level.has_no_solution() } by { no_way_home(level, self) }
 
   @positions.any(position => level.is_home(position.pose))
