@@ -39,6 +39,8 @@
 - Only `replay` plays a file's `solution`. The other commands work one out afresh.
 - When positions are counted, orientations that look alike, mark included, are one position, and
   play stops at the goal.
+- Dead positions that moves join are one dead end, so two side passages off one position are two.
+  The largest is listed first, and each way in is a shortest one.
 - `dead-ends` answers as `solve` does for a level with no solution.
 - The same level, seed and options always generate the same level. Putting back any one removed tile
   would shorten its solution. It may have more than one shortest solution.

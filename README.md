@@ -113,24 +113,48 @@ again for most tiles, so its time grows with the square of the area: under a sec
 
 These hold for every level, in any run that finishes. A number that overflowed would stop the program.
 
+- The piece has the cubes and the mark that were read from its drawing, each cube once, all shifted
+  alike. It starts as drawn, standing, and the goal is a tile.
 - After a move, the piece stays up exactly when its center of mass is strictly inside the hull of the
   tiles under its lowest cubes.
 - A roll turns every cube exactly a quarter turn about an edge of the bounding box, and the opposite
-  roll undoes it. The piece is never mirrored.
+  roll undoes it. The piece is never bent or mirrored.
 - A replay succeeds exactly when no move falls and the marked face ends up on the goal.
-- The solver's solution replays, and none is shorter. If it finds none, there is none.
+- The solver's solution replays, none is shorter, and its letters read back as the same moves.
+- When `solve`, `dead-ends` or `generate` says that there's no solution, there is none.
+- The positions that `dead-ends` works from are just those that play can reach, with just the moves
+  that don't fall. Two count as one only if they look alike, and then they also play alike.
+- Given the dead ends, a tile gets `x` exactly when it bears the piece only in those, and `-` exactly
+  when it never does.
 - A generated level is the original with only tiles removed. It keeps its goal, its piece stands at
   the start, and its solution replays, is a shortest one and is within `--max-moves`.
 
-That a generated level is harder is checked on every run, and if it isn't, no level is printed.
+The proofs start from the cubes and tiles that the reader found in the file, and stop at the values
+that are printed. Only a generated level's claim is about the printed text. They take as given which
+way each direction points, and which letter stands for it.
+
+## What's checked on every run
+
+It's proved that these checks aren't skipped, and that passing them means what's said here. That they
+pass is only tested.
+
+- A generated level is harder than the original. If it isn't, `generate` says that it found none.
+- A generated level's text reads back as that very level and solution.
+- No position in a dead end is on a route to the goal that passes no position twice, and every other
+  position is on one.
+
+If either of the last two failed, that would be a bug, and the program would print no answer and exit
+with 101.
 
 ## What's only tested
 
-- Finding the dead ends and the tiles where the mark can land. These, and the solver too, are
-  compared on random levels with a separate model that moves each cube.
+The first three are compared, on random levels, with a separate model that moves each cube. So is the
+solver.
+
+- How the dead positions are grouped into dead ends, and each one's size, depth and way in, as
+  printed. So are the printed map and totals.
+- The tiles where the mark can land, and the place, support and mark on each line of a replay.
+- Reading a piece's drawing, and which pieces are refused.
 - That the generator does find harder levels, and that each tile it removes closes a shortcut. It
   doesn't promise the hardest.
-- The few lines that the proofs take as definitions: where a cube is in a given position, whether a
-  square has a tile, and that home means the marked face on the goal. The model has its own.
-- Reading and writing level files, the exit codes and all that's printed. So only tests show that a
-  generated level still replays once it has been printed and read back.
+- The rest of reading and writing level files, the pictures, the messages and the exit codes.
