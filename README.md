@@ -148,11 +148,11 @@ with 101.
 
 ## What's only tested
 
-The first three are compared, on random levels, with a separate model that moves each cube. So is the
-solver.
+The first three are compared, on random levels, with a separate model that moves each cube. The solver
+is compared with it too.
 
-- How the dead positions are grouped into dead ends, and each one's size, depth and way in, as
-  printed. So are the printed map and totals.
+- How the dead positions are grouped into dead ends, and what's printed of them: each one's size,
+  depth and way in, the totals and the map.
 - The tiles where the mark can land, and the place, support and mark on each line of a replay.
 - Reading a piece's drawing, and which pieces are refused.
 - That the generator does find harder levels, and that each tile it removes closes a shortcut. It
