@@ -62,3 +62,21 @@ test "a corridor can't be made harder" {
   level = level_file.parse("piece\nD\nfloor\n####G\nstart 0 0").level
   expect hardened(level, Settings { seed: 1, rounds: 10, max_moves: none }) is none
 }
+
+// Draws a floor that's a ring of tiles, 5 wide, with the goal in its north-east corner.
+fn ring(height: Int) -> Text { "####G\n{"#...#\n".repeat(height - 2)}#####\n" }
+
+fn length_on(floor: Str, start: Str, seed: Int) -> Int? {
+  level = level_file.parse("piece\nD\nfloor\n{floor}start {start}").level
+  hardened(level, Settings { seed, rounds: 10, max_moves: none })?.solution.size
+}
+
+test "a long way around is found, if one tile blocks the short way" {
+  expect length_on(ring(41), "0 0", each(1..=5)) == 84
+}
+
+test "a long way around is found, if there are two short ways to block" {
+  short_ways = "#########\n{"#...#...#\n".repeat(3)}#...####G\n"
+  long_way = "{"#.......#\n".repeat(35)}#########\n"
+  expect length_on(short_ways + long_way, "4 0", each(1..=5)) == 88
+}
