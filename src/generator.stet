@@ -27,6 +27,8 @@ pub fn harden(original: Puzzle, settings: Settings) -> Puzzle? {
       and is_cut_from(puzzle.level, original.level)
   }
 
+  claim if result is none { no_one_tile_hardens(original.level, settings.max_moves) }
+
   if settings.max_moves is some(limit) and limit <= original.solution.size { return none }
   var rng = random.new(settings.seed), puzzle = original
   var tiles = original.level.floor.tiles().filter(tile => tile != original.level.goal)
@@ -56,6 +58,23 @@ pub spec fn is_cut_from(level: Level, original: Level) -> Bool {
     })
     and level.floor.has(level.goal) == original.floor.has(level.goal)
     and level.stands(level.start)
+}
+
+pub spec fn no_one_tile_hardens(level: Level, max_moves: Int?) -> Bool {
+  every tile: Tile {
+    if level.floor.has(tile) and tile != level.goal {
+      not is_harder(level.without(tile), level, max_moves)
+    }
+  }
+}
+
+// It can be played and won within the limit, but the original can be won in fewer moves.
+spec fn is_harder(level: Level, original: Level, max_moves: Int?) -> Bool {
+  level.stands(level.start) returns _ and level.stands(level.start) and any moves: List<Move> {
+    solver.is_shortest(level, moves)
+      and (any easier: List<Move> { original.is_solved_by(easier) and easier.size < moves.size })
+      and if max_moves is some(limit) { moves.size <= limit }
+  }
 }
 
 spec fn is_draft(puzzle: Puzzle, original: Level, settings: Settings) -> Bool {

@@ -80,3 +80,19 @@ test "a long way around is found, if there are two short ways to block" {
   long_way = "{"#.......#\n".repeat(35)}#########\n"
   expect length_on(short_ways + long_way, "4 0", each(1..=5)) == 88
 }
+
+test "it gives up only if the model finds no one tile that would make the level harder" (
+  sample: Int,
+  seed: Int,
+  max_moves: Limit?,
+) {
+  original = sample_level(sample)
+  before = model.fewest_moves(original) else return
+  if hardened(original, Settings { seed, rounds: 1, max_moves }) is not none { return }
+  for tile in original.floor.tiles().filter(tile => tile != original.goal) {
+    level = original.without(tile)
+    if not model.stands(level.floor, model.start_of(level)) { continue }
+    after = model.fewest_moves(level) else continue
+    expect after == before or (max_moves is some(limit) and after > limit)
+  }
+}

@@ -6,6 +6,18 @@ import ./space { Cube, Move, Pose, Tile }
 
 pub data Level { piece: Piece, floor: Floor, start: Pose, goal: Tile }
 
+// Returns the level with one of its tiles removed.
+pub fn Level.without(self, tile: Tile) -> Level {
+  claim result == Level { ..self, floor: result.floor }
+  claim every other: Tile {
+    result.floor.has(other) == (@floor.has(other) and other != tile)
+  }
+
+  var level = self
+  level.floor.set(tile, false)
+  level
+}
+
 // Returns the tiles that bear the piece's weight.
 pub fn Level.support(self, pose: Pose) -> List<Tile> {
   claim every tile in result {

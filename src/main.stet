@@ -84,6 +84,7 @@ fn list_dead_ends(level: Level, print: fn([u8]) fails io.Error) -> Bool {
 // Failures go to standard error, since the output is usually saved as a level.
 fn generate(level: Level, options: GenerateOptions) -> Text {
   claim (fails :unsolvable) == level.has_no_solution()
+  claim if fails :nothing_harder(_) { generator.no_one_tile_hardens(level, options.max_moves) }
 
   // This is about the text, since that's what will be played.
   claim if succeeds {
