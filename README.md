@@ -128,6 +128,8 @@ These hold for every level, in any run that finishes. A number that overflowed w
   when it never does.
 - A generated level is the original with only tiles removed. It keeps its goal, its piece stands at
   the start, and its solution replays, is a shortest one and is within `--max-moves`.
+- When `generate` says that it found no harder level, removing any one tile won't make one that's
+  within `--max-moves`. Removing several still might.
 
 The proofs start from the cubes and tiles that the reader found in the file, and stop at the values
 that are printed. Only a generated level's claim is about the printed text. They take as given which
@@ -138,13 +140,12 @@ way each direction points, and which letter stands for it.
 It's proved that these checks aren't skipped, and that passing them means what's said here. That they
 pass is only tested.
 
-- A generated level is harder than the original. If it isn't, `generate` says that it found none.
+- A generated level is harder than the original.
 - A generated level's text reads back as that very level and solution.
 - No position in a dead end is on a route to the goal that passes no position twice, and every other
   position is on one.
 
-If either of the last two failed, that would be a bug, and the program would print no answer and exit
-with 101.
+If one of them failed, that would be a bug, and the program would print no answer and exit with 101.
 
 ## What's only tested
 
@@ -155,6 +156,6 @@ is compared with it too.
   depth and way in, the totals and the map.
 - The tiles where the mark can land, and the place, support and mark on each line of a replay.
 - Reading a piece's drawing, and which pieces are refused.
-- That the generator does find harder levels, and that each tile it removes closes a shortcut. It
-  doesn't promise the hardest.
+- That the generator finds harder levels that need several tiles removed, and that each tile it
+  removes closes a shortcut. It doesn't promise the hardest.
 - The rest of reading and writing level files, the pictures, the messages and the exit codes.

@@ -3,6 +3,10 @@
 // Each round removes all the tiles that it can, in a random order, which forces a longer route. It
 // then puts back all that open no shortcut. Those make the side turnings, and give the next round
 // room to find a still longer route.
+//
+// The longer a way around is, the likelier a round is to cut it before the short way. So if the
+// rounds find nothing, the short ways are blocked on purpose, and the rounds start again from
+// there.
 import random
 import ./level { Level }
 import ./solver
@@ -30,10 +34,31 @@ pub fn harden(original: Puzzle, settings: Settings) -> Puzzle? {
   claim if result is none { no_one_tile_hardens(original.level, settings.max_moves) }
 
   if settings.max_moves is some(limit) and limit <= original.solution.size { return none }
-  var rng = random.new(settings.seed), puzzle = original
-  var tiles = original.level.floor.tiles().filter(tile => tile != original.level.goal)
+  var rng = random.new(settings.seed)
+  var puzzle = after_rounds(original, original.level, settings, edit rng)
+  if puzzle.solution.size <= original.solution.size {
+    blocked = try (block_with_one_tile(original, settings) else block_in_turn(original, settings))
+    puzzle = after_rounds(blocked, original.level, settings, edit rng)
+  }
+
+  // This last search is what guarantees the solution, whatever the rounds did.
+  solution = solver.shortest_solution(puzzle.level) else panic("every change kept a solution")
+  if solution.size <= original.solution.size { panic("a draft's solution is a shortest one") }
+  Puzzle { level: puzzle.level, solution }
+}
+
+fn after_rounds(
+  draft: Puzzle,
+  original: Level,
+  settings: Settings,
+  edit rng: random.Rng,
+) -> Puzzle {
+  proved require is_draft(draft, original, settings)
+  claim is_draft(result, original, settings)
+
+  var puzzle = draft, tiles = spare_tiles(original)
   for _ in 0..settings.rounds {
-    invariant is_draft(puzzle, original.level, settings) and are_spare(tiles, original.level)
+    invariant is_draft(puzzle, original, settings) and are_spare(tiles, original)
 
     for is_there in [false, true] {
       rng.shuffle(edit tiles)
@@ -43,10 +68,58 @@ pub fn harden(original: Puzzle, settings: Settings) -> Puzzle? {
     if puzzle.solution.size == settings.max_moves { break }
   }
 
-  // This last search is what guarantees the solution, whatever the rounds did.
-  solution = solver.shortest_solution(puzzle.level) else panic("every change kept a solution")
-  if solution.size <= original.solution.size { return none }
-  Puzzle { level: puzzle.level, solution }
+  puzzle
+}
+
+// Looks for a tile that every shortest solution needs, and some longer one doesn't.
+fn block_with_one_tile(original: Puzzle, settings: Settings) -> Puzzle? {
+  proved require solver.is_shortest(original.level, original.solution)
+  proved require is_draft(original, original.level, settings)
+  claim if result is some(puzzle) { is_draft(puzzle, original.level, settings) }
+  claim if result is none { no_one_tile_hardens(original.level, settings.max_moves) }
+
+  tiles = spare_tiles(original.level)
+  for at, tile in tiles {
+    invariant every done in tiles[..at] {
+      not is_harder(original.level.without(done), original.level, settings.max_moves)
+    }
+
+    var tried = copy original
+    tried.try_square(tile, false, settings)
+    if tried.solution.size > original.solution.size { return tried }
+  }
+
+  none
+}
+
+// Blocks one shortest solution after another, and removes no tile that the one at hand can spare.
+fn block_in_turn(original: Puzzle, settings: Settings) -> Puzzle? {
+  proved require is_draft(original, original.level, settings)
+  claim if result is some(puzzle) { is_draft(puzzle, original.level, settings) }
+
+  tiles = spare_tiles(original.level)
+  var puzzle = original
+  loop {
+    invariant is_draft(puzzle, original.level, settings)
+
+    var is_rerouted = false
+    for tile in tiles {
+      invariant is_draft(puzzle, original.level, settings)
+
+      var tried = copy puzzle
+      tried.try_square(tile, false, settings)
+      if tried.solution.size > original.solution.size { return tried }
+      if tried.solution == puzzle.solution { continue }
+      puzzle = tried
+      is_rerouted = true
+    }
+
+    if not is_rerouted { return none }
+  }
+}
+
+fn spare_tiles(level: Level) -> List<Tile> {
+  level.floor.tiles().filter(tile => tile != level.goal)
 }
 
 // It's the same level with some tiles gone, though not the goal, and the piece still stands at

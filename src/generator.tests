@@ -30,7 +30,7 @@ test "a generated level, read back from its text, is harder and its solution is 
 
 test "every tile that's removed closes a shortcut" (sample: Int, seed: Int) {
   original = sample_level(sample)
-  puzzle = hardened(original, Settings { seed, rounds: 2, max_moves: none }) else return
+  puzzle = hardened(original, Settings { seed, rounds: each(1, 2), max_moves: none }) else return
   for tile in original.floor.tiles().filter(tile => not puzzle.level.floor.has(tile)) {
     var mended = copy puzzle.level
     mended.floor.set(tile, true)
