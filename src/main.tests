@@ -211,3 +211,15 @@ test "a reader that goes away ends the tool with 141" with scenarios {
     expect process.wait_for_exit(1m) == 141
   })
 }
+
+test "a map that's far larger than its level is never held whole" {
+  level =
+    level_file.parse("piece\nD\nfloor\n{"#".repeat(200)}G\n{"#\n".repeat(200)}start 0 0").level
+  var total = 0, largest = 0
+  expect list_dead_ends(level, text => {
+    total += text.size
+    largest = max(largest, text.size)
+  })
+
+  expect total > 80_000 and largest < 1000
+}
