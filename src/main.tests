@@ -223,3 +223,13 @@ test "a map that's far larger than its level is never held whole" {
 
   expect total > 80_000 and largest < 1000
 }
+
+// What these print can grow with the square of the level's size, but one line can't.
+test "solve, dead-ends and replay print a line at a time" (seed: Int, moves: List<Move>) {
+  level = sample_level(seed)
+  var pieces = List<List<u8>>()
+  _ = solve(level, text => pieces.push(text))
+  _ = list_dead_ends(level, text => pieces.push(text))
+  _ = report.replay(level, moves, true, text => pieces.push(text))
+  expect pieces.all(text => text.find('\n') == text.size - 1)
+}
