@@ -120,7 +120,9 @@ fn index_after(level: Level, network: Network, moves: [Move]) -> Int {
 
 fn printed_lines(level: Level) -> List<Text> {
   maze = explore(level)
-  report.dead_end_list(level, maze, find(level, maze)).lines().map(line => copy line)
+  var printed = List<u8>()
+  report.dead_end_list(level, maze, find(level, maze), text => printed.extend(text))
+  (printed.utf8() else panic("it's text")).lines().map(line => copy line)
 }
 
 // Checks each printed row against the model, and that no dead end lacks a row.

@@ -56,15 +56,15 @@ fn moves_to_replay(given: Text?, file: LevelFile) -> List<Move> {
 
 // Each command returns whether its answer is yes: that there's a solution, for example.
 fn solve(level: Level, print: fn([u8]) fails io.Error) -> Bool {
-  claim before report.solution(shown) { solver.is_shortest(level, shown) }
+  claim before report.solution(shown, _) { solver.is_shortest(level, shown) }
   claim if succeeds { result == not level.has_no_solution() }
 
   moves = solver.shortest_solution(level) else {
-    print(report.no_solution(level, maze.explore(level)))
+    report.no_solution(level, maze.explore(level), print)
     return false
   }
 
-  print(report.solution(moves))
+  report.solution(moves, print)
   true
 }
 
@@ -73,11 +73,11 @@ fn list_dead_ends(level: Level, print: fn([u8]) fails io.Error) -> Bool {
 
   reached = maze.explore(level)
   if not reached.has_home(level) {
-    print(report.no_solution(level, reached))
+    report.no_solution(level, reached, print)
     return false
   }
 
-  print(report.dead_end_list(level, reached, dead_ends.find(level, reached)))
+  report.dead_end_list(level, reached, dead_ends.find(level, reached), print)
   true
 }
 

@@ -1,4 +1,6 @@
 // What the commands print.
+//
+// A list or a map can be far larger than its level, so reports are printed a line at a time.
 import ./dead_ends { DeadEnd }
 import ./generator { Puzzle, Settings }
 import ./level { Level }
@@ -24,7 +26,10 @@ pub fn replay<E>(
   for at, pose in poses {
     label = if at == 0 { "start" } else { "{at} {played[at - 1].name}" }
     print("{label}: {position(level, pose)}\n")
-    if with_pictures { print(picture(level, pose, frame) + "\n") }
+    if with_pictures {
+      floor_map(level, frame, piece_letters(level, pose), print)
+      print("\n")
+    }
   }
 
   print(match ending {
@@ -36,42 +41,52 @@ pub fn replay<E>(
   ending is :home
 }
 
-pub fn solution(moves: [Move]) -> Text {
-  if moves.is_empty() { return "The marked face starts on the goal.\n" }
-  "The shortest solution has {move_count(moves.size)}:\n{level_file.moves_text(moves)}\n"
+pub fn solution<E>(moves: [Move], print: fn([u8]) fails E) {
+  if moves.is_empty() {
+    print("The marked face starts on the goal.\n")
+  } else {
+    print("The shortest solution has {move_count(moves.size)}:\n")
+    print("{level_file.moves_text(moves)}\n")
+  }
 }
 
 // An odd shape can put its mark on few tiles, so this shows the designer where a goal could go.
-pub fn no_solution(level: Level, maze: Maze) -> Text {
+pub fn no_solution<E>(level: Level, maze: Maze, print: fn([u8]) fails E) {
   proved require level.has_no_solution() and maze.is_of(level)
 
   landings = maze.landings(level)
   reached = "There's no solution. The piece can reach {position_count(maze.positions.size)}"
-  if landings.is_empty() { return "{reached}, and its mark lands on no tile.\n" }
-  letters = Map.of(landings.keys(), tile => (tile, u8('*')))
-  "{reached}, and its mark lands only on *:\n{floor_map(level, frame_around(level, []), letters)}"
+  if landings.is_empty() {
+    print("{reached}, and its mark lands on no tile.\n")
+  } else {
+    print("{reached}, and its mark lands only on *:\n")
+    letters = Map.of(landings.keys(), tile => (tile, u8('*')))
+    floor_map(level, frame_around(level, []), letters, print)
+  }
 }
 
-pub fn dead_end_list(level: Level, maze: Maze, found: [DeadEnd]) -> Text {
+pub fn dead_end_list<E>(level: Level, maze: Maze, found: [DeadEnd], print: fn([u8]) fails E) {
   proved require maze.is_of(level) and dead_ends.are_all_of(found, level, maze)
 
-  var text = "The piece can reach {position_count(maze.positions.size)}, "
+  reached = "The piece can reach {position_count(maze.positions.size)}"
   if found.is_empty() {
-    text.add("with no dead end.\n")
+    print("{reached}, with no dead end.\n")
   } else {
-    total = found.sum(dead_end => dead_end.positions.size)
-    text.add("with {total.with_commas()} in {found.size.with_noun("dead end", "dead ends")}.\n")
-    text.add("\npositions  depth  way in (the last move is the wrong turn)\n")
+    total = found.sum(dead_end => dead_end.positions.size).with_commas()
+    print("{reached}, with {total} in {found.size.with_noun("dead end", "dead ends")}.\n")
+    print("\n")
+    print("positions  depth  way in (the last move is the wrong turn)\n")
   }
 
   for dead_end in found {
     size = "{dead_end.positions.size}".pad_start(9)
     depth = "{dead_end.depth}".pad_start(5)
-    text.add("{size}  {depth}  {level_file.moves_text(maze.route_to(dead_end.positions[0]))}\n")
+    print("{size}  {depth}  {level_file.moves_text(maze.route_to(dead_end.positions[0]))}\n")
   }
 
-  text.add("\nTiles that bear the piece only in dead ends are x, and those that never do are -:\n")
-  text + floor_map(level, frame_around(level, []), idle_tiles(level, maze, found))
+  print("\n")
+  print("Tiles that bear the piece only in dead ends are x, and those that never do are -:\n")
+  floor_map(level, frame_around(level, []), idle_tiles(level, maze, found), print)
 }
 
 fn idle_tiles(level: Level, maze: Maze, found: [DeadEnd]) -> Map<Tile, u8> {
@@ -189,7 +204,7 @@ fn frame_around(level: Level, poses: [Pose]) -> Frame {
 
 // Shows the piece from above as o, and its marked cube as m. They're capitals over a tile that
 // bears weight.
-fn picture(level: Level, pose: Pose, frame: Frame) -> Text {
+fn piece_letters(level: Level, pose: Pose) -> Map<Tile, u8> {
   var letters = Map<Tile, u8>()
   for cube in level.piece.cubes {
     placed = level.piece.place(cube, pose)
@@ -199,22 +214,20 @@ fn picture(level: Level, pose: Pose, frame: Frame) -> Text {
 
   for tile in level.support(pose) { letters[tile] = letters[tile].upper_ascii() }
 
-  floor_map(level, frame, letters)
+  letters
 }
 
 // Draws the floor, with some of its squares replaced by letters.
-fn floor_map(level: Level, frame: Frame, letters: Map<Tile, u8>) -> Text {
-  var text = ""
+fn floor_map<E>(level: Level, frame: Frame, letters: Map<Tile, u8>, print: fn([u8]) fails E) {
   for y in frame.north..frame.south {
-    text.push(' ')
+    var line = " "
     for x in frame.west..frame.east {
       tile = Tile { x, y }
-      text.push(' ')
-      text.push(letters.get(tile) else level_file.square_letter(level, tile))
+      line.push(' ')
+      line.push(letters.get(tile) else level_file.square_letter(level, tile))
     }
 
-    text.push('\n')
+    line.push('\n')
+    print(line)
   }
-
-  text
 }

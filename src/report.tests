@@ -87,7 +87,9 @@ test "with no solution, the map stars just the tiles where the model's mark land
   level = sample_level(seed)
   if model.fewest_moves(level) is not none { return }
   marks = model.distances(level).keys().map(block => block.mark)
-  lines = no_solution(level, explore(level)).lines().map(line => copy line)
+  var printed = List<u8>()
+  no_solution(level, explore(level), text => printed.extend(text))
+  lines = (printed.utf8() else panic("it's text")).lines()
   expect lines[0].contains("can reach {marks.size.with_noun("position", "positions")}, ")
   for y, row in level.floor.rows {
     for x, is_tile in row {
