@@ -40,10 +40,12 @@ for seed in 1 2 3; do
   expect_text out "has ${#moves} moves"
 done
 
-# A level that couldn't be saved mustn't look like a success.
+# Output that couldn't be saved mustn't look like a success, or like a bug.
 if [ -w /dev/full ]; then
-  expect_exit 3 sh -c '"$0" generate "$1" > /dev/full' "$PROGRAM" "$levels/tower.txt"
-  expect_text err 'the output is incomplete'
+  for command in solve replay dead-ends generate --help; do
+    expect_exit 3 sh -c '"$0" "$1" "$2" > /dev/full' "$PROGRAM" "$command" "$levels/tower.txt"
+    expect_text err 'the output is incomplete'
+  done
 fi
 
 expect_exit 2 "$PROGRAM" replay missing
