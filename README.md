@@ -103,7 +103,8 @@ The marked face is on the goal after 90 moves.
 ```
 
 The exit code is 0 for success, and 1 if there's no solution, the moves don't win or nothing harder
-was found. It's 2 for bad input, and 3 if the output couldn't be written.
+was found. It's 2 for bad input, and 3 if the output couldn't be written. If its reader goes away, as
+`head` does, the program stops quietly with 141.
 
 Solving an open floor of 1,000 by 1,000 tiles takes about 5 s and 1 GB. Generating solves the level
 again for most tiles, so its time grows with the square of the area: under a second for 14 by 10,

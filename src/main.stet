@@ -125,10 +125,18 @@ fn report_error(exit_code: u8, message: Str) -> u8 {
 }
 
 fn main() -> u8 {
-  options = cli.read<Options>("oddblock") catch e { return cli.report(e) }
-  var is_yes = false
-  io.with_stdout(print => { is_yes = run(options.command, print) }) catch e {
+  var is_yes = true
+  io.with_stdout(print => {
+    options = cli.read<Options>("oddblock", prints_help: false) catch e {
+      if e.reason is not :help { fail e }
+      for line in e.help { print("{line.unquoted()}\n") }
+      return
+    }
+
+    is_yes = run(options.command, print)
+  }) catch e {
     return match e {
+      cli.Error(mistake) => cli.report(mistake)
       Failure(:unsolvable) =>
         report_error(1, "the level has no solution; solve shows where a goal could go")
       Failure(:nothing_harder(message)) => report_error(1, message)
