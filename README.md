@@ -118,8 +118,8 @@ These hold for every level, in any run that finishes. A number that overflowed w
   alike. It starts as drawn, standing, and the goal is a tile.
 - After a move, the piece stays up exactly when its center of mass is strictly inside the hull of the
   tiles under its lowest cubes.
-- A roll turns every cube exactly a quarter turn about an edge of the bounding box, and the opposite
-  roll undoes it. The piece is never bent or mirrored.
+- A roll turns every cube, and the marked face, exactly a quarter turn about an edge of the bounding
+  box, and the opposite roll undoes it. The piece is never bent or mirrored.
 - A replay succeeds exactly when no move falls and the marked face ends up on the goal.
 - The solver's solution replays, none is shorter, and its letters read back as the same moves.
 - When `solve`, `dead-ends` or `generate` says that there's no solution, there is none.

@@ -172,6 +172,10 @@ pub fn Piece.roll(self, pose: Pose, move: Move) -> Pose {
     is_quarter_turn(@place(cube, pose), @place(cube, result), move, @hinge(pose, move))
   }
 
+  // The mark turns too. The cubes alone wouldn't show it, if the piece is a die or a bar.
+  spec outside = beside(@mark.cube, @mark.side)
+  claim is_quarter_turn(@place(outside, pose), @place(outside, result), move, @hinge(pose, move))
+
   orientation = pose.orientation.tipped(move)
   height = @length(pose.orientation.up)
   match move {
