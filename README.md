@@ -120,7 +120,8 @@ These hold for every level, in any run that finishes. A number that overflowed w
   tiles under its lowest cubes.
 - A roll turns every cube, and the marked face, exactly a quarter turn about an edge of the bounding
   box, and the opposite roll undoes it. The piece is never bent or mirrored.
-- A replay succeeds exactly when no move falls and the marked face ends up on the goal.
+- A replay succeeds exactly when no move falls and the marked face ends up on the goal. If one
+  falls, it names the first that does.
 - The solver's solution replays, none is shorter, and its letters read back as the same moves.
 - When `solve`, `dead-ends` or `generate` says that there's no solution, there is none.
 - The positions that `dead-ends` works from are just those that play can reach, with just the moves

@@ -82,15 +82,29 @@ pub spec fn Level.has_no_solution(self) -> Bool {
   every moves: List<Move> { not @is_solved_by(moves) }
 }
 
+// Where these moves leave the piece, or none if it falls.
+spec fn Level.pose_after(self, moves: [Move]) -> Pose? {
+  last = moves.last() else return @start
+  pose = try @pose_after(moves[..moves.size - 1])
+  if @step(pose, last) returns _ { @step(pose, last) } else { none }
+}
+
 // How a replay ends. `fell` holds the number of the move, from 1.
 pub type Ending = home | fell(Int) | elsewhere
 
 pub fn Level.replay(self, moves: [Move]) -> Ending {
   claim (result is :home) == @is_solved_by(moves)
+  claim match result {
+    :fell(number) => 1 <= number <= moves.size
+      and @pose_after(moves[..number - 1]) is some(before)
+      and @step(before, moves[number - 1]) is none
+    else => @pose_after(moves) is not none
+  }
 
   var pose = @start
   for at, move in moves {
     invariant @is_solved_by(moves) == @leads_home(pose, moves[at..])
+    invariant @pose_after(moves[..at]) == pose
 
     pose = @step(pose, move) else return :fell(at + 1)
   }
