@@ -156,8 +156,8 @@ is compared with it too.
 
 - How the dead positions are grouped into dead ends, and what's printed of them: each one's size,
   depth and way in, the totals and the map.
-- The tiles where the mark can land, and the place, support and mark on each line of a replay.
+- The tiles where the mark can land, and each line and picture of a replay.
 - Reading a piece's drawing, and which pieces are refused.
 - That the generator finds harder levels that need several tiles removed, and that each tile it
   removes closes a shortcut. It doesn't promise the hardest.
-- The rest of reading and writing level files, the pictures, the messages and the exit codes.
+- The rest of reading and writing level files, the messages and the exit codes.

@@ -2,7 +2,7 @@ import random
 import ./maze { explore }
 import ./model
 import ./samples { sample_level }
-import ./space { Side }
+import ./space { Cube, Side }
 
 test "the check on a generated level refuses a text that's any other level, or none" {
   text = "piece\n#E\n#.\nfloor\n##G#\n####\nstart 0 0\nsolution E\n"
@@ -23,11 +23,28 @@ test "the check on a generated level refuses a text that's any other level, or n
   expect not reads_as(text.replace(part, slip), file)
 }
 
-// The line that a replay shows for a block, but for which way its top and its north side face.
-fn expect_shown(line: Str, label: Str, level: Level, block: model.Block) {
+// Which way one of the piece's sides faces after some moves, going by two points that it carries.
+fn facing_after(level: Level, side: Side, moves: [Move]) -> Side {
+  cubes = model.start_of(level).cubes
+  (x, y, z) = cubes[0]
+  var from = model.Block { cubes, mark: (x, y, z) }
+  var to = model.Block { cubes, mark: (x + side.step().x, y + side.step().y, z + side.step().z) }
+  for move in moves {
+    from = model.tipped(from, move)
+    to = model.tipped(to, move)
+  }
+
+  step = Cube { x: to.mark.0 - from.mark.0, y: to.mark.1 - from.mark.1, z: to.mark.2 - from.mark.2 }
+  Side.all.first_where(other => other.step() == step) else panic("it's one step")
+}
+
+// The line that a replay shows for the block that some moves lead to.
+fn expect_shown(line: Str, level: Level, moves: [Move], block: model.Block) {
+  label = if moves.last() is some(last) { "{moves.size} {last.name}" } else { "start" }
   west = block.cubes.map(cube => cube.0).sorted()[0].floor_div(2)
   north = block.cubes.map(cube => cube.1).sorted()[0].floor_div(2)
-  expect line.starts_with("{label}: at {west},{north}; ")
+  top_side = facing_after(level, :up, moves).name
+  north_side = facing_after(level, :north, moves).name
 
   // The mark faces away from its cube, which is half a unit behind it.
   (x, y, z) = block.mark
@@ -37,7 +54,9 @@ fn expect_shown(line: Str, label: Str, level: Level, block: model.Block) {
 
   support = model.support(level.floor, block).sorted_by(tile => (tile.y, tile.x))
   tiles = if support.is_empty() { "no tile" } else { support.map(at => "{at.x},{at.y}").join(" ") }
-  expect line.ends_with(", mark {facing[0].name}; on {tiles}")
+  expect line
+    == "{label}: at {west},{north}; top faces {top_side}, north side {north_side}, "
+      + "mark {facing[0].name}; on {tiles}"
 }
 
 test "a replay shows each of the model's positions, and ends as the model does" (seed: Int) {
@@ -64,14 +83,7 @@ test "a replay shows each of the model's positions, and ends as the model does" 
   is_won = replay(level, given, false, text => printed.extend(text))
   lines = (printed.utf8() else panic("it's text")).lines()
   expect lines.size == blocks.size + 1
-  for at, block in blocks {
-    expect_shown(
-      lines[at],
-      if at == 0 { "start" } else { "{at} {moves[at - 1].name}" },
-      level,
-      block,
-    )
-  }
+  for at, block in blocks { expect_shown(lines[at], level, moves[..at], block) }
 
   expect is_won == (not has_fallen and model.is_home(level, blocks[moves.size]))
   verb = if is_won { "is" } else { "isn't" }
@@ -81,6 +93,62 @@ test "a replay shows each of the model's positions, and ends as the model does" 
     } else {
       "The marked face {verb} on the goal after {moves.size.with_noun("move", "moves")}."
     }
+}
+
+fn square_under(point: model.Point) -> Tile {
+  Tile { x: point.0.floor_div(2), y: point.1.floor_div(2) }
+}
+
+fn letter_over(level: Level, block: model.Block, tile: Tile) -> Str {
+  if not block.cubes.any(cube => square_under(cube) == tile) {
+    return if tile == level.goal { "G" } else if level.floor.has(tile) { "#" } else { "." }
+  }
+
+  (x, y, z) = block.mark
+  is_marked = block.cubes.any(cube => {
+    square_under(cube) == tile and (cube.0 - x).abs() + (cube.1 - y).abs() + (cube.2 - z).abs() == 1
+  })
+
+  if model.support(level.floor, block).has(tile) {
+    if is_marked { "M" } else { "O" }
+  } else if is_marked {
+    "m"
+  } else {
+    "o"
+  }
+}
+
+test "each picture shows the model's piece, in one frame that holds it and the floor" (
+  seed: Int,
+  given: List<Move>,
+) {
+  level = sample_level(seed)
+  var blocks: List<model.Block> = [model.start_of(level)]
+  for at, move in given {
+    if not model.stands(level.floor, blocks[at]) { break }
+    blocks.push(model.tipped(blocks[at], move))
+  }
+
+  var squares = blocks.flat_map(block => block.cubes.map(cube => square_under(cube)))
+  for y, row in level.floor.rows {
+    squares.extend([Tile { x: 0, y }, Tile { x: row.size - 1, y }])
+  }
+
+  xs = squares.map(square => square.x).sorted()
+  ys = squares.map(square => square.y).sorted()
+  var rows = List<Text>()
+  for block in blocks {
+    for y in ys[0]..=ys[ys.size - 1] {
+      var row = " "
+      for x in xs[0]..=xs[xs.size - 1] { row.add(" {letter_over(level, block, Tile { x, y })}") }
+      rows.push(row)
+    }
+  }
+
+  var printed = List<u8>()
+  _ = replay(level, given, true, text => printed.extend(text))
+  lines = (printed.utf8() else panic("it's text")).lines()
+  expect lines.filter(line => line.starts_with(" ")).join("\n") == rows.join("\n")
 }
 
 test "with no solution, the map stars just the tiles where the model's mark lands" (seed: Int) {
