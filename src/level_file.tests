@@ -145,6 +145,33 @@ test "each mistake is named, with its line" {
   expect mistake_with("EN", "EX") == "10: moves are written with the letters N, S, E and W"
 }
 
+type RowLength = Int where 1 <= it <= 6
+
+test "on rows of any lengths, a start is refused just if the model falls" (
+  seed: Int,
+  lengths: List<RowLength>,
+) {
+  drawn = sample_level(seed)
+  floor = Floor { rows: ([1] + lengths.first_items(5)).map(length => List.filled(length, true)) }
+  for y in -3..=6 {
+    for x in -3..=6 {
+      level = Level {
+        ..drawn,
+        floor,
+        start: Pose { ..drawn.start, x, y },
+        goal: Tile { x: 0, y: 0 },
+      }
+
+      is_read = (parse(LevelFile { level, solution: none }.text()).level.start
+          == level.start) catch _ {
+        false
+      }
+
+      expect is_read == model.stands(floor, model.start_of(level))
+    }
+  }
+}
+
 test "a start that's far away is a fall, and not an overflow" {
   far = each(Int.max_value(), Int.min_value())
   expect mistake_with("0 0", each("{far} 0", "0 {far}")) == "9: the piece falls where it starts"

@@ -204,6 +204,12 @@ test "bad input is refused with exit code 2" with scenarios {
   })
 }
 
+test "a byte-order mark is skipped" with scenarios {
+  with_tool(() => {
+    expect run_command("solve -", input: "\u{feff}{ell}") == run_command("solve ell")
+  })
+}
+
 test "a reader that goes away ends the tool with 141" with scenarios {
   with_tool(() => {
     process = start_command("replay ell")
