@@ -12,6 +12,12 @@
   spoiled short of falling. We take a dead end to be a cul-de-sac: a position that's on no route
   from the start to the goal, unless the route passes through some position twice.
 - **What is harder?** The shortest solution has more moves.
+- **May `generate` miss a harder level?** We let it, if that level needs several tiles removed. On
+  small random levels, about 1 in 200 of its "found no harder level" answers is such a miss. A search
+  that misses none could take exponential time.
+- **How long may a report be?** Each way in is spelled out from the start, and a map is a full
+  rectangle. So a long, thin level of 200 KB can print gigabytes. We could cap the list, and end each
+  row of a map where the floor's row ends.
 
 ## Rules that must always hold
 
@@ -22,7 +28,8 @@
 3. A solution that I'm given replays without a fall, and ends with the marked face on the goal.
 4. There's no shorter solution than the one I'm given, and "no solution" means there's none.
 5. A generated level is my level with only tiles removed. It's harder than mine, and it comes with
-   a shortest solution that replays.
+   a shortest solution that replays. I'm never told that none was found if removing one tile would
+   make one, within my limit on moves.
 6. Nothing that's called a dead end is on a real route to the goal, and no dead end is missed.
 
 ## Other rules
