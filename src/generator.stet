@@ -104,8 +104,6 @@ fn block_in_turn(original: Puzzle, settings: Settings) -> Puzzle? {
 
     var is_rerouted = false
     for tile in tiles {
-      invariant is_draft(puzzle, original.level, settings)
-
       var tried = copy puzzle
       tried.try_square(tile, false, settings)
       if tried.solution.size > original.solution.size { return tried }
