@@ -96,3 +96,10 @@ test "it gives up only if the model finds no one tile that would make the level 
     expect after == before or (max_moves is some(limit) and after > limit)
   }
 }
+
+test "a short way is blocked even if it only comes into use once another has been" {
+  north_way = "........#####\n{"........#...#\n".repeat(3)}#########...G####\n"
+  south_way = "{"#...#.......#...#\n".repeat(3)}#...#########...#\n"
+  long_way = "{"#...............#\n".repeat(31)}#################\n"
+  expect length_on(north_way + south_way + long_way, "4 4", each(1..=5)) == 96
+}
