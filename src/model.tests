@@ -111,3 +111,31 @@ pub fn fewest_moves(level: Level) -> Int? {
     .filter_map((block, moves) => if is_home(level, block) { moves } else { none })
     .min()
 }
+
+// Returns the letters of every shortest solution, sorted, by playing them all out.
+pub fn shortest_solutions(level: Level) -> List<Text> {
+  var plays = Map<Block, List<Text>>(), seen = Set<Block>()
+  plays[start_of(level)] = [""]
+  while not plays.is_empty() {
+    won = plays.filter_map((block, played) => if is_home(level, block) { played } else { none })
+    if not won.is_empty() { return won.flat_map(played => played).sorted() }
+
+    seen.extend(plays.keys())
+    var longer = Map<Block, List<Text>>()
+    for block, played in plays {
+      for move in Move.all {
+        if seen.has(tipped(block, move)) { continue }
+        next = rolled(level, block, move) else continue
+        longer.get_or_insert(next, []).append(played.map(letters => letters + spelled([move])))
+      }
+    }
+
+    plays = longer
+  }
+
+  []
+}
+
+pub fn spelled(moves: [Move]) -> Text {
+  moves.map(move => move.name.first_bytes(1).upper_ascii()).join("")
+}

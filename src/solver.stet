@@ -7,8 +7,53 @@ import ./space { Move, Pose }
 // How a pose was first reached. For the start, whose depth is 0, the rest means nothing.
 data Visit { depth: Int, from: Pose, move: Move }
 
+// The poses that were visited, up to the first layer in which one is home.
+data Search { visits: Map<Pose, Visit>, home: Pose }
+
 pub fn shortest_solution(level: Level) -> List<Move>? {
   claim if result is some(moves) { is_shortest(level, moves) }
+  claim if result is none { level.has_no_solution() }
+
+  found = try search(level)
+  proof no_shorter_solution(level, found.visits, found.visits[found.home].depth)
+  route_to(level, found.visits, found.home)
+}
+
+// Returns the poses by how many moves it takes to reach them, as far as a shortest solution goes.
+pub fn layers(level: Level) -> List<List<Pose>>? {
+  claim if result is some(found) { are_layers(level, found) }
+  claim if result is none { level.has_no_solution() }
+
+  found = try search(level)
+  var by_depth = List.filled(found.visits[found.home].depth + 1, List<Pose>())
+  for pose, visit in found.visits { by_depth[visit.depth].push(pose) }
+  by_depth
+}
+
+// Every shortest solution takes one pose from each layer.
+pub spec fn are_layers(level: Level, found: [List<Pose>]) -> Bool {
+  (any moves: List<Move> { is_shortest(level, moves) and moves.size + 1 == found.size })
+    and found[0].has(level.start)
+    and every depth in 1..found.size {
+      leads_into(level, found[depth - 1], found[depth], found.size - 1 - depth)
+    }
+}
+
+// A move from the layer is into the next, if it leaves the piece `left` moves from home.
+pub spec fn leads_into(level: Level, layer: [Pose], next: [Pose], left: Int) -> Bool {
+  every from in layer {
+    every move: Move {
+      if level.step(from, move) returns some(pose) {
+        next.has(pose) or every rest: List<Move> {
+          if level.leads_home(pose, rest) { rest.size != left }
+        }
+      }
+    }
+  }
+}
+
+fn search(level: Level) -> Search? {
+  claim if result is some(found) { has_arrived(level, found) }
   claim if result is none { level.has_no_solution() }
 
   var visits = Map<Pose, Visit>()
@@ -20,8 +65,7 @@ pub fn shortest_solution(level: Level) -> List<Move>? {
     invariant every _, visit in visits { visit.depth <= depth }
 
     if layer.first_where(pose => level.is_home(pose)) is some(home) {
-      proof no_shorter_solution(level, visits, depth)
-      return route_to(level, visits, home)
+      return Search { visits, home }
     }
 
     spec before = visits

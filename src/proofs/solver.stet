@@ -54,6 +54,15 @@ spec fn is_searched(level: Level, visits: Map<Pose, Visit>, depth: Int) -> Bool 
   }
 }
 
+spec fn has_arrived(level: Level, found: Search) -> Bool {
+  is_tree(level, found.visits)
+    and found.visits.get(found.home) is some(last)
+    and level.is_home(found.home) returns _
+    and level.is_home(found.home)
+    and is_searched(level, found.visits, last.depth)
+    and every _, visit in found.visits { visit.depth <= last.depth }
+}
+
 proof fn stays_expanded(
   level: Level,
   before: Map<Pose, Visit>,
