@@ -8,6 +8,7 @@ import ./level { Level }
 import ./level_file { LevelFile }
 import ./maze
 import ./report
+import ./solutions
 import ./solver
 import ./space { Move }
 
@@ -16,11 +17,16 @@ import ./space { Move }
 data Options { command: Command }
 
 type Command =
-  | solve(level: cli.FileOrDash)  // find a shortest solution
+  | solve(level: cli.FileOrDash)                        // find a shortest solution
+  | solutions(level: cli.FileOrDash, SolutionsOptions)  // count and list the shortest solutions
   // show each position of some moves, such as ENNW, or else of the level's own solution
   | replay(level: cli.FileOrDash, moves: Text?, ReplayOptions)
   | dead_ends(level: cli.FileOrDash)  // list the turns that the player has to back out of
   | generate(level: cli.FileOrDash, GenerateOptions)  // remove tiles, and print a harder level
+
+data SolutionsOptions {
+  list: Positive = 10,  // list this many, in alphabetical order
+}
 
 data ReplayOptions {
   draw: Bool,  // draw the piece on the floor after each move
@@ -35,6 +41,7 @@ data GenerateOptions {
 type Positive = Int where it >= 1
 
 Options is cli.Cli { command as "COMMAND" }
+SolutionsOptions is cli.Cli
 ReplayOptions is cli.Cli
 GenerateOptions is cli.Cli
 
@@ -65,6 +72,18 @@ fn solve(level: Level, print: fn([u8]) fails io.Error) -> Bool {
   }
 
   report.solution(moves, print)
+  true
+}
+
+fn list_solutions(level: Level, most: Int, print: fn([u8]) fails io.Error) -> Bool {
+  claim if succeeds { result == not level.has_no_solution() }
+
+  found = solutions.find(level) else {
+    report.no_solution(level, maze.explore(level), print)
+    return false
+  }
+
+  report.solution_list(level, found, most, print)
   true
 }
 
@@ -108,6 +127,7 @@ fn generate(level: Level, options: GenerateOptions) -> Text {
 fn run(command: Command, print: fn([u8]) fails io.Error) -> Bool {
   match command {
     :solve(path) => solve(read_level(path).level, print)
+    :solutions(path, options) => list_solutions(read_level(path).level, options.list, print)
     :replay(path, moves, options) => {
       file = read_level(path)
       report.replay(file.level, moves_to_replay(moves, file), options.draw, print)

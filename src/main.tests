@@ -81,6 +81,63 @@ test "solve prints a shortest solution, or says that there's none" with scenario
   })
 }
 
+// Returns a level with this piece and floor, as the program would write it.
+fn level_text(piece: Str, rows: [Str], start: Str = "0 0") -> Text {
+  "piece\n{piece}\n\nfloor\n{lines(rows)}\nstart {start}\n"
+}
+
+test "solutions counts them all, and lists the first few" with scenarios {
+  with_tool(() => {
+    level = level_text("#E\n#.", ["#######", "#######", "#######", "#######", "#######", "###G###"])
+    first_ten = lines([
+      "The level has 11 shortest solutions of 9 moves:",
+      "EEEESWSWS",
+      "EEESWSWSE",
+      "EESSSWNES",
+      "EESWSWSEE",
+      "ESEEESWSW",
+      "ESENWSSSE",
+      "ESWNEESWS",
+      "ESWSEENWS",
+      "SEENESWWS",
+      "SSEESWNES",
+    ])
+
+    expect run_command("solutions -", input: level)
+      == CommandResult { stdout: "{first_ten}and 1 more\n" }
+    for most in [11, 12, Int.max_value()] {
+      expect run_command("solutions - --list {most}", input: level)
+        == CommandResult { stdout: "{first_ten}SSENESWSE\n" }
+    }
+
+    expect run_command("solutions ell")
+      == CommandResult { stdout: "The level has 1 shortest solution of 1 move:\nE\n" }
+    expect run_command("solutions ell --list 0").exit_code == 2
+  })
+}
+
+test "solutions writes large counts with commas" with scenarios {
+  with_tool(() => {
+    level = "piece\nU\nfloor\n{"{"#".repeat(40)}\n".repeat(39)}{"#".repeat(39)}G\nstart 0 0"
+    expect run_command("solutions - --list 2", input: level) == CommandResult {
+      stdout: lines([
+        "The level has 4,536,063,963,637,928,866,312 shortest solutions of 78 moves:",
+        "{"E".repeat(37)}SSSESE{"S".repeat(35)}",
+        "{"E".repeat(37)}SSSESSSE{"S".repeat(33)}",
+        "and 4,536,063,963,637,928,866,310 more",
+      ]),
+    }
+  })
+}
+
+test "solutions answers as solve does with no solution, or a start on the goal" with scenarios {
+  with_tool(() => {
+    for level in [level_text("D", ["#G"]), level_text("U", ["G"]), level_text("D", ["G####"])] {
+      expect run_command("solutions -", input: level) == run_command("solve -", input: level)
+    }
+  })
+}
+
 test "dead-ends lists the wrong turns, and maps the tiles that lead nowhere" with scenarios {
   with_tool(() => {
     expect run_command("dead-ends -", input: "piece\nD\nfloor\n#####G#\n...#\n...#\nstart 1 0")
@@ -231,10 +288,14 @@ test "a map that's far larger than its level is never held whole" {
 }
 
 // What these print can grow with the square of the level's size, but one line can't.
-test "solve, dead-ends and replay print a line at a time" (seed: Int, moves: List<Move>) {
+test "solve, solutions, dead-ends and replay print a line at a time" (
+  seed: Int,
+  moves: List<Move>,
+) {
   level = sample_level(seed)
   var pieces = List<List<u8>>()
   _ = solve(level, text => pieces.push(text))
+  _ = list_solutions(level, 10, text => pieces.push(text))
   _ = list_dead_ends(level, text => pieces.push(text))
   _ = report.replay(level, moves, true, text => pieces.push(text))
   expect pieces.all(text => text.find('\n') == text.size - 1)

@@ -6,6 +6,7 @@ import ./generator { Puzzle, Settings }
 import ./level { Level }
 import ./level_file { LevelFile }
 import ./maze { Maze }
+import ./solutions { Solutions }
 import ./space { Move, Pose, Tile }
 
 // Prints each position of a replay and how it ends, and returns whether the piece is home.
@@ -48,6 +49,23 @@ pub fn solution<E>(moves: [Move], print: fn([u8]) fails E) {
     print("The shortest solution has {move_count(moves.size)}:\n")
     print("{level_file.moves_text(moves)}\n")
   }
+}
+
+// Prints how many there are, and the first `most` of them.
+pub fn solution_list<E>(level: Level, found: Solutions, most: Int, print: fn([u8]) fails E) {
+  proved require found.are_of(level)
+
+  if found.length == 0 { return solution([], print) }
+  count = found.count.decimal().with_commas()
+  noun = if found.count.to_int() == 1 { "solution" } else { "solutions" }
+  print("The level has {count} shortest {noun} of {move_count(found.length)}:\n")
+  for place in 0..most {
+    moves = found.nth(level, place) else return
+    print("{level_file.moves_text(moves)}\n")
+  }
+
+  more = found.count.sub_int(most)
+  if not more.is_zero() { print("and {more.decimal().with_commas()} more\n") }
 }
 
 // An odd shape can put its mark on few tiles, so this shows the designer where a goal could go.

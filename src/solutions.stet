@@ -1,4 +1,4 @@
-// Counts a level's shortest solutions.
+// Counts and lists a level's shortest solutions.
 //
 // The ways home from a pose are those from each pose that it rolls to. So they're added up a layer
 // at a time, from the goal back to the start.
@@ -7,7 +7,12 @@ import ./level { Level }
 import ./solver
 import ./space { Move, Pose }
 
-pub type Solutions { pub readonly length: Int, pub readonly count: Integer }
+pub type Solutions { pub readonly length: Int, pub readonly count: Integer, tallies: Tallies }
+
+// How many ways home there are from each pose of a shortest solution, with the moves that are left.
+// The exact counts would take memory that grows with the square of the length, and `nth` only has
+// to compare them with an Int. So these stop at the largest Int.
+type Tallies = Map<(Pose, Int), Int>
 
 // The moves in the order of their letters.
 const alphabet: [Move; 4] = [:east, :north, :south, :west]
@@ -54,11 +59,13 @@ pub fn find(level: Level) -> Solutions? {
     if level.is_home(pose) { counts[pose] = Integer.from_int(1) }
   }
 
+  var tallies = Tallies()
   for left in 0..length {
+    for pose, count in counts { tallies[(pose, left)] = count.to_int() else Int.max_value() }
     counts = counts_before(level, layers[length - left - 1], counts)
   }
 
-  Solutions { length, count: counts[level.start] }
+  Solutions { length, count: counts[level.start], tallies }
 }
 
 // Given the counts of the next layer, returns this one's. A pose with no way home is left out.
@@ -76,4 +83,30 @@ fn counts_before(level: Level, layer: [Pose], ahead: Map<Pose, Integer>) -> Map<
   }
 
   counts
+}
+
+// Returns the solution with this place in alphabetical order, from 0, or none if there are too few.
+pub fn Solutions.nth(self, level: Level, place: Int) -> List<Move>? {
+  require 0 <= place < Int.max_value()
+  proved require @are_of(level)
+  claim (result is none) == (place >= @count.value())
+  claim if result is some(moves) { moves == ways_home(level, level.start, @length)[place] }
+
+  if @count.to_int() is some(count) and place >= count { return none }
+  var moves = List<Move>(), pose = level.start, to_skip = place
+  for left in reverse 0..@length {
+    for move in alphabet {
+      next = level.step(pose, move) else continue
+      ways = @tallies.get((next, left)) else continue
+      if to_skip < ways {
+        moves.push(move)
+        pose = next
+        break
+      }
+
+      to_skip -= ways
+    }
+  }
+
+  moves
 }

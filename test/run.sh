@@ -42,7 +42,7 @@ done
 
 # Output that couldn't be saved mustn't look like a success, or like a bug.
 if [ -w /dev/full ]; then
-  for command in solve replay dead-ends generate --help; do
+  for command in solve solutions replay dead-ends generate --help; do
     expect_exit 3 sh -c '"$0" "$1" "$2" > /dev/full' "$PROGRAM" "$command" "$levels/tower.txt"
     expect_text err 'the output is incomplete'
   done
