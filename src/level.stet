@@ -18,6 +18,13 @@ pub fn Level.without(self, tile: Tile) -> Level {
   level
 }
 
+// It's the other level, with some tiles or none removed.
+pub spec fn Level.is_within(self, other: Level) -> Bool {
+  self == Level { ..other, floor: @floor } and every tile: Tile {
+    if @floor.has(tile) { other.floor.has(tile) }
+  }
+}
+
 // Returns the tiles that bear the piece's weight.
 pub fn Level.support(self, pose: Pose) -> List<Tile> {
   claim every tile in result {
