@@ -8,6 +8,7 @@ import ./level { Level }
 import ./level_file { LevelFile }
 import ./maze
 import ./report
+import ./rivals
 import ./solutions
 import ./solver
 import ./space { Move }
@@ -23,6 +24,8 @@ type Command =
   | replay(level: cli.FileOrDash, moves: Text?, ReplayOptions)
   | dead_ends(level: cli.FileOrDash)  // list the turns that the player has to back out of
   | generate(level: cli.FileOrDash, GenerateOptions)  // remove tiles, and print a harder level
+  // remove tiles, so that some moves, or else the level's own, are its only shortest solution
+  | enforce(level: cli.FileOrDash, moves: Text?)
 
 data SolutionsOptions {
   list: Positive = 10,  // list this many, in alphabetical order
@@ -45,7 +48,7 @@ SolutionsOptions is cli.Cli
 ReplayOptions is cli.Cli
 GenerateOptions is cli.Cli
 
-type Failure = bad_input(Text) | unsolvable | nothing_harder(Text)
+type Failure = bad_input(Text) | unsolvable | nothing_harder(Text) | not_enforced(Text)
 
 fn read_level(file: cli.FileOrDash) -> LevelFile {
   bytes = io.reader_or_stdin(file.path()).read_all() catch e { fail Failure.bad_input("{e}") }
@@ -56,8 +59,8 @@ fn read_level(file: cli.FileOrDash) -> LevelFile {
   }
 }
 
-fn moves_to_replay(given: Text?, file: LevelFile) -> List<Move> {
-  letters = given else return file.solution else []
+fn moves_to_play(given: Text?, file: LevelFile) -> List<Move>? {
+  letters = given else return file.solution
   level_file.parse_moves(letters) else fail Failure.bad_input(level_file.bad_moves)
 }
 
@@ -124,17 +127,40 @@ fn generate(level: Level, options: GenerateOptions) -> Text {
   report.generated(original, puzzle, settings)
 }
 
+fn enforce(level: Level, moves: [Move]) -> Text {
+  claim if succeeds {
+    file = level_file.parse(result)
+    file.level.is_within(level)
+      and file.solution is some(written)
+      and written == moves
+      and rivals.is_only_shortest(file.level, moves)
+  }
+
+  enforced = rivals.enforce(level, moves) catch refusal {
+    fail Failure.not_enforced(report.not_enforced(level, moves, refusal))
+  }
+
+  report.enforced(level, Puzzle { level: enforced, solution: moves })
+}
+
 fn run(command: Command, print: fn([u8]) fails io.Error) -> Bool {
   match command {
     :solve(path) => solve(read_level(path).level, print)
     :solutions(path, options) => list_solutions(read_level(path).level, options.list, print)
     :replay(path, moves, options) => {
       file = read_level(path)
-      report.replay(file.level, moves_to_replay(moves, file), options.draw, print)
+      report.replay(file.level, moves_to_play(moves, file) else [], options.draw, print)
     }
     :dead_ends(path) => list_dead_ends(read_level(path).level, print)
     :generate(path, options) => {
       print(generate(read_level(path).level, options))
+      true
+    }
+    :enforce(path, given) => {
+      file = read_level(path)
+      moves = moves_to_play(given, file)
+        else fail Failure.bad_input("give the moves to enforce, or a level with a solution line")
+      print(enforce(file.level, moves))
       true
     }
   }
@@ -159,7 +185,7 @@ fn main() -> u8 {
       cli.Error(mistake) => cli.report(mistake)
       Failure(:unsolvable) =>
         report_error(1, "the level has no solution; solve shows where a goal could go")
-      Failure(:nothing_harder(message)) => report_error(1, message)
+      Failure(:nothing_harder(message) | :not_enforced(message)) => report_error(1, message)
       Failure(:bad_input(message)) => report_error(2, message)
       io.Error(lost) => report_error(3, "the output is incomplete: {lost.text()}")
     }

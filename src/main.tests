@@ -244,6 +244,72 @@ test "generate prints no level if it has none that's harder" with scenarios {
   })
 }
 
+fn tee_level(rows: [Str]) -> Text { level_text("### .U.\n.#. ...", rows) }
+
+test "enforce closes the rivals of the given moves, whatever the level's own are" with scenarios {
+  with_tool(() => {
+    row = "##########"
+    given = tee_level([row, row, row, row, row, row, row, "#########G"])
+    enforced = tee_level([row, row, row, row, row, "#########.", "#########.", "#########G"])
+    expect run_command("enforce - SEEESWSE", input: given + each("", "solution W"))
+      == CommandResult {
+        stdout: "// Removed 2 tiles. The only shortest solution has 8 moves.\n"
+          + "{enforced}solution SEEESWSE\n",
+      }
+  })
+}
+
+test "enforce takes the level's own solution, even if there are shorter ones" with scenarios {
+  with_tool(() => {
+    solution = "solution ESWSENWNWSENE\n"
+    given = level_text("#E\n#.", ["######", "###G##", "######", "######", "######"])
+    enforced = level_text("#E\n#.", ["######", "###G#.", "####..", "###..#", "###.##"])
+    expect run_command("enforce -", input: given + solution) == CommandResult {
+      stdout: "// Removed 6 tiles. The only shortest solution has 13 moves.\n{enforced}{solution}",
+    }
+  })
+}
+
+test "enforce succeeds if no tile has to go" with scenarios {
+  with_tool(() => {
+    expect run_command("enforce ell e") == CommandResult {
+      stdout: "// Removed 0 tiles. The only shortest solution has 1 move.\n{ell}solution E\n",
+    }
+
+    at_home = level_text("D", ["G#"]) + "solution\n"
+    expect run_command("enforce -", input: at_home) == CommandResult {
+      stdout: "// Removed 0 tiles. The only shortest solution has 0 moves.\n{at_home}",
+    }
+  })
+}
+
+fn failed(message: Str) -> CommandResult {
+  CommandResult { exit_code: 1, stderr: "oddblock: {message}\n" }
+}
+
+test "enforce refuses moves that don't win, as their replay ends" with scenarios {
+  with_tool(() => {
+    expect run_command("enforce - SS", input: level_text("#E\n#.", ["##.##", "####G", "#####"]))
+      == failed("The piece falls on move 2.")
+    expect run_command("enforce ell EW")
+      == failed("The marked face isn't on the goal after 2 moves.")
+    expect run_command("enforce -", input: ell + "solution")
+      == failed("The marked face isn't on the goal after 0 moves.")
+  })
+}
+
+test "enforce names a rival that the moves' own tiles allow" with scenarios {
+  with_tool(() => {
+    allows = "the tiles that these moves use allow another solution"
+    level = level_text("#E\n#.", ["######", "######", "######", "####G#", "######"], "2 2")
+    expect run_command("enforce - ENESSWNWSE", input: level)
+      == failed("{allows}, of 10 moves: ENESWSENWS")
+    expect run_command("enforce ell EWE") == failed("{allows}, of 1 move: E")
+    expect run_command("enforce - EW", input: level_text("D", ["G#"]))
+      == failed("the marked face starts on the goal, so the shortest solution has no moves")
+  })
+}
+
 fn refused(message: Str) -> CommandResult {
   CommandResult { exit_code: 2, stderr: "oddblock: {message}\n" }
 }
@@ -253,6 +319,9 @@ test "bad input is refused with exit code 2" with scenarios {
     expect run_command("replay x") == refused("\"x\": no such file or folder")
     expect run_command("replay ell EX")
       == refused("moves are written with the letters N, S, E and W")
+    expect run_command("enforce ell EX") == run_command("replay ell EX")
+    expect run_command("enforce ell")
+      == refused("give the moves to enforce, or a level with a solution line")
     expect run_command("replay -", input: "") == refused("-: there's no piece line")
     expect run_command("replay -", input: ell.replace("0 0", "9 9"))
       == refused("-:9: the piece falls where it starts")

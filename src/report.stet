@@ -3,9 +3,10 @@
 // A list or a map can be far larger than its level, so reports are printed a line at a time.
 import ./dead_ends { DeadEnd }
 import ./generator { Puzzle, Settings }
-import ./level { Level }
+import ./level { Ending, Level }
 import ./level_file { LevelFile }
 import ./maze { Maze }
+import ./rivals { Refusal }
 import ./solutions { Solutions }
 import ./space { Move, Pose, Tile }
 
@@ -33,13 +34,16 @@ pub fn replay<E>(
     }
   }
 
-  print(match ending {
-    :home => "The marked face is on the goal after {move_count(moves.size)}.\n"
-    :elsewhere => "The marked face isn't on the goal after {move_count(moves.size)}.\n"
-    :fell(number) => "The piece falls on move {number}.\n"
-  })
-
+  print("{ending_sentence(ending, moves)}\n")
   ending is :home
+}
+
+fn ending_sentence(ending: Ending, moves: [Move]) -> Text {
+  match ending {
+    :home => "The marked face is on the goal after {move_count(moves.size)}."
+    :elsewhere => "The marked face isn't on the goal after {move_count(moves.size)}."
+    :fell(number) => "The piece falls on move {number}."
+  }
 }
 
 pub fn solution<E>(moves: [Move], print: fn([u8]) fails E) {
@@ -162,17 +166,40 @@ spec fn bears(level: Level, maze: Maze, tile: Tile, index: Int) -> Bool {
     and level.support(position.pose).has(tile)
 }
 
-// Returns a level file, which begins with a comment on how it was made. The piece has to have come
-// from a file, so that its cubes are in the order that they'll be read back in.
 pub fn generated(original: Puzzle, puzzle: Puzzle, settings: Settings) -> Text {
   claim level_file.parse(result) == LevelFile { level: puzzle.level, solution: puzzle.solution }
 
-  file = LevelFile { level: puzzle.level, solution: puzzle.solution }
-  removed = original.level.floor.tiles().size - puzzle.level.floor.tiles().size
-  text = "// Seed {settings.seed} removed {removed.with_noun("tile", "tiles")}. "
+  comment = "Seed {settings.seed} removed {removed_count(original.level, puzzle.level)}. "
     + "The shortest solution has {move_count(puzzle.solution.size)}, "
-    + "up from {original.solution.size.with_commas()}.\n{file.text()}"
+    + "up from {original.solution.size.with_commas()}."
 
+  puzzle_file(comment, puzzle)
+}
+
+pub fn enforced(original: Level, puzzle: Puzzle) -> Text {
+  proved require rivals.is_only_shortest(puzzle.level, puzzle.solution)
+  claim level_file.parse(result) == LevelFile { level: puzzle.level, solution: puzzle.solution }
+
+  puzzle_file("Removed {removed_count(original, puzzle.level)}. {only_solution(puzzle)}", puzzle)
+}
+
+fn only_solution(puzzle: Puzzle) -> Text {
+  proved require rivals.is_only_shortest(puzzle.level, puzzle.solution)
+
+  "The only shortest solution has {move_count(puzzle.solution.size)}."
+}
+
+fn removed_count(original: Level, level: Level) -> Text {
+  (original.floor.tiles().size - level.floor.tiles().size).with_noun("tile", "tiles")
+}
+
+// Returns a level file, which begins with a comment on how it was made. The piece has to have come
+// from a file, so that its cubes are in the order that they'll be read back in.
+fn puzzle_file(comment: Str, puzzle: Puzzle) -> Text {
+  claim level_file.parse(result) == LevelFile { level: puzzle.level, solution: puzzle.solution }
+
+  file = LevelFile { level: puzzle.level, solution: puzzle.solution }
+  text = "// {comment}\n{file.text()}"
   if not reads_as(text, file) { panic("a level reads back as it was written") }
   text
 }
@@ -184,6 +211,16 @@ fn reads_as(text: Str, file: LevelFile) -> Bool {
 pub fn nothing_harder(original: Puzzle, settings: Settings) -> Text {
   within = if settings.max_moves is some(limit) { " within {move_count(limit)}" } else { "" }
   "found no harder level{within}; this one takes {move_count(original.solution.size)}"
+}
+
+pub fn not_enforced(level: Level, moves: [Move], refusal: Refusal) -> Text {
+  match refusal {
+    :no_win => ending_sentence(level.replay(moves), moves)
+    :rival(rival) if rival.is_empty() =>
+      "the marked face starts on the goal, so the shortest solution has no moves"
+    :rival(rival) => "the tiles that these moves use allow another solution, "
+      + "of {move_count(rival.size)}: {level_file.moves_text(rival)}"
+  }
 }
 
 fn position_count(count: Int) -> Text { count.with_noun("position", "positions") }
