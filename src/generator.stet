@@ -7,8 +7,11 @@
 // The longer a way around is, the likelier a round is to cut it before the short way. So if the
 // rounds find nothing, the short ways are blocked on purpose, and the rounds start again from
 // there.
+part one_solution
+
 import random
 import ./level { Level }
+import ./rivals
 import ./solver
 import ./space { Move, Tile }
 

@@ -1,6 +1,9 @@
+import ./floor { Floor }
 import ./level_file { LevelFile }
+import ./maze
 import ./model
 import ./samples { sample_level }
+import ./space { Orientation, Pose }
 
 fn hardened(level: Level, settings: Settings) -> Puzzle? {
   harden(Puzzle { level, solution: try solver.shortest_solution(level) }, settings)
@@ -102,4 +105,101 @@ test "a short way is blocked even if it only comes into use once another has bee
   south_way = "{"#...#.......#...#\n".repeat(3)}#...#########...#\n"
   long_way = "{"#...............#\n".repeat(31)}#################\n"
   expect length_on(north_way + south_way + long_way, "4 4", each(1..=5)) == 96
+}
+
+fn made_unique(level: Level, settings: Settings) -> Puzzle? {
+  harden_uniquely(Puzzle { level, solution: try solver.shortest_solution(level) }, settings)
+}
+
+// Whether `--unique` may answer with a level, given its shortest solutions and the original's.
+fn is_answer(after: [Text], before: [Text], max_moves: Int?) -> Bool {
+  [only] = after else return false
+  if max_moves is some(limit) and only.size > limit { return false }
+  only.size > before[0].size or (only.size == before[0].size and before.size > 1)
+}
+
+// A limit that's near the level's own length is the likeliest to matter.
+type Slack = Int where -1 <= it <= 8
+
+test "a unique level is harder, has one shortest solution in the model, and needs each gap" (
+  sample: Int,
+  seed: Int,
+  slack: Slack?,
+) {
+  original = sample_level(sample)
+  before = model.shortest_solutions(original)
+  length = before.first()?.size else return
+  max_moves = slack.map(more => length + more)
+  puzzle = made_unique(original, Settings { seed, rounds: 2, max_moves }) else return
+  after = model.shortest_solutions(puzzle.level)
+  expect is_answer(after, before, max_moves) and after[0] == model.spelled(puzzle.solution)
+  expect puzzle.level.floor.tiles().all(tile => original.floor.has(tile))
+  for tile in original.floor.tiles().filter(tile => not puzzle.level.floor.has(tile)) {
+    var mended = copy puzzle.level
+    mended.floor.set(tile, true)
+    expect model.shortest_solutions(mended) != after
+  }
+}
+
+// With no rounds, all is left to the search that follows them.
+test "it finds no unique level only if the model finds no one tile that would make one" (
+  sample: Int,
+  seed: Int,
+  slack: Slack?,
+) {
+  original = sample_level(sample)
+  before = model.shortest_solutions(original)
+  length = before.first()?.size else return
+  max_moves = slack.map(more => length + more)
+  if made_unique(original, Settings { seed, rounds: each(0, 1), max_moves }) is not none { return }
+  for tile in original.floor.tiles().filter(tile => tile != original.goal) {
+    level = original.without(tile)
+    if not model.stands(level.floor, model.start_of(level)) { continue }
+    expect not is_answer(model.shortest_solutions(level), before, max_moves)
+  }
+}
+
+fn unique_length_on(floor: Str, seed: Int) -> Int? {
+  level = level_file.parse("piece\nD\nfloor\n{floor}start 0 0").level
+  made_unique(level, Settings { seed, rounds: 10, max_moves: none })?.solution.size
+}
+
+test "a unique long way around is found, even if one of two has to be closed" {
+  seed = each(1..=5)
+  expect unique_length_on(ring(41), seed) == 84
+
+  // The long way forks around an island, and both sides leave the die the same way up.
+  island = "#...#####\n{"#...#...#\n".repeat(3)}#...#####\n"
+  floor = "####G\n#...#####\n{"#.......#\n".repeat(30)}{island}{"#...#\n".repeat(3)}#####\n"
+  expect unique_length_on(floor, seed) == 92
+}
+
+// Returns an open floor of 10 by 8, with a piece of 4 to 6 cubes and a goal that it can reach.
+fn open_sample(seed: Int) -> Level? {
+  piece = sample_level(seed).piece
+  floor = Floor { rows: List.filled(8, List.filled(10, true)) }
+  start = Pose { x: 0, y: 0, orientation: Orientation.as_drawn() }
+  level = Level { piece, floor, start, goal: Tile { x: 9, y: 7 } }
+  if piece.cubes.size < 4 or not level.stands(start) { return none }
+  var rng = random.new(seed)
+  Level { ..level, goal: try rng.choice(maze.explore(level).landings(level).keys()) }
+}
+
+test "on an open floor, a unique level is found about as often as a plain one, and is as long" {
+  set_time_limit(120s)
+
+  var plain_count = 0, unique_count = 0, plain_moves = 0, unique_moves = 0
+  for seed in 0..100 {
+    level = open_sample(seed) else continue
+    settings = Settings { seed, rounds: 10, max_moves: 20 }
+    plain = hardened(level, settings) else continue
+    plain_count += 1
+    puzzle = made_unique(level, settings) else continue
+    unique_count += 1
+    plain_moves += plain.solution.size
+    unique_moves += puzzle.solution.size
+  }
+
+  expect plain_count >= 20 and 10 * unique_count >= 9 * plain_count
+  expect 100 * unique_moves >= 95 * plain_moves
 }

@@ -23,7 +23,8 @@ type Command =
   // show each position of some moves, such as ENNW, or else of the level's own solution
   | replay(level: cli.FileOrDash, moves: Text?, ReplayOptions)
   | dead_ends(level: cli.FileOrDash)  // list the turns that the player has to back out of
-  | generate(level: cli.FileOrDash, GenerateOptions)  // remove tiles, and print a harder level
+  // remove tiles, and print a harder level, which with --unique has one shortest solution
+  | generate(level: cli.FileOrDash, GenerateOptions)
   // remove tiles, so that some moves, or else the level's own, are its only shortest solution
   | enforce(level: cli.FileOrDash, moves: Text?)
 
@@ -39,6 +40,7 @@ data GenerateOptions {
   seed: Int = 1,          // another seed gives another level
   rounds: Positive = 10,  // more rounds find longer solutions
   max_moves: Positive?,   // keep the shortest solution within this many moves
+  unique: Bool = false,   // leave only one shortest solution
 }
 
 type Positive = Int where it >= 1
@@ -118,13 +120,40 @@ fn generate(level: Level, options: GenerateOptions) -> Text {
       and if options.max_moves is some(limit) { moves.size <= limit }
   }
 
-  solution = solver.shortest_solution(level) else fail Failure.unsolvable
-  original = Puzzle { level, solution }
-  settings = Settings { seed: options.seed, rounds: options.rounds, max_moves: options.max_moves }
+  original = solved(level)
+  settings = options.settings()
   puzzle = generator.harden(original, settings)
     else fail Failure.nothing_harder(report.nothing_harder(original, settings))
 
   report.generated(original, puzzle, settings)
+}
+
+fn generate_unique(level: Level, options: GenerateOptions) -> Text {
+  claim (fails :unsolvable) == level.has_no_solution()
+  claim if fails :nothing_harder(_) { generator.no_one_tile_makes_unique(level, options.max_moves) }
+
+  claim if succeeds {
+    file = level_file.parse(result)
+    generator.is_cut_from(file.level, level)
+      and file.solution is some(moves)
+      and generator.is_harder_and_unique(file.level, moves, level, options.max_moves)
+      and rivals.needs_every_gap(file.level, moves, level)
+  }
+
+  original = solved(level)
+  settings = options.settings()
+  puzzle = generator.harden_uniquely(original, settings)
+    else fail Failure.nothing_harder(report.nothing_unique(original, settings))
+
+  report.generated_unique(original, puzzle, settings)
+}
+
+fn solved(level: Level) -> Puzzle {
+  Puzzle { level, solution: solver.shortest_solution(level) else fail Failure.unsolvable }
+}
+
+fn GenerateOptions.settings(self) -> Settings {
+  Settings { seed: @seed, rounds: @rounds, max_moves: @max_moves }
 }
 
 fn enforce(level: Level, moves: [Move]) -> Text {
@@ -153,7 +182,8 @@ fn run(command: Command, print: fn([u8]) fails io.Error) -> Bool {
     }
     :dead_ends(path) => list_dead_ends(read_level(path).level, print)
     :generate(path, options) => {
-      print(generate(read_level(path).level, options))
+      level = read_level(path).level
+      print(if options.unique { generate_unique(level, options) } else { generate(level, options) })
       true
     }
     :enforce(path, given) => {

@@ -310,6 +310,50 @@ test "enforce names a rival that the moves' own tiles allow" with scenarios {
   })
 }
 
+test "generate --unique prints a level with one shortest solution" with scenarios {
+  with_tool(() => {
+    given = level_text("#E", ["####", "#.##", "G###", "###."])
+    expect run_command("generate - --unique --seed 7 --max-moves 11", input: given)
+      == CommandResult {
+        stdout: "// Seed 7 removed 1 tile. The only shortest solution has 11 moves.\n"
+          + level_text("#E", ["####", "..##", "G###", "###."])
+          + "solution ESSWNENESWW\n",
+      }
+  })
+}
+
+test "generate --unique only closes the rivals, if the limit is the level's length" with scenarios {
+  with_tool(() => {
+    given = level_text("#E\n#.", ["#######", "#######", "#######", "#######", "#######", "###G###"])
+    generated = run_command("generate - --unique --max-moves 9", input: given).stdout
+    expect run_command("solutions -", input: generated).stdout
+      .starts_with("The level has 1 shortest solution of 9 moves:")
+    expect run_command("generate - --unique --max-moves 8", input: given).exit_code == 1
+  })
+}
+
+test "generate --unique prints no level if it has none that's harder" with scenarios {
+  with_tool(() => {
+    none_found = "found no harder level with one shortest solution"
+    corner = level_text("#E\n#.", ["##.##", "####G", "#####"])
+    expect run_command("generate - --unique --max-moves 8", input: corner)
+      == failed("{none_found} within 8 moves; this one takes 8 moves")
+    expect run_command("generate - --unique", input: level_text("D", ["G####"]))
+      == failed("{none_found}; this one takes 0 moves")
+
+    unsolvable = level_text("D", ["#G"])
+    expect run_command("generate - --unique", input: unsolvable)
+      == run_command("generate -", input: unsolvable)
+  })
+}
+
+test "the help shows solutions, enforce and --unique" with scenarios {
+  with_tool(() => {
+    help = run_command("--help").stdout
+    expect ["solutions LEVEL", "enforce LEVEL [MOVES]", "--unique"].all(text => help.contains(text))
+  })
+}
+
 fn refused(message: Str) -> CommandResult {
   CommandResult { exit_code: 2, stderr: "oddblock: {message}\n" }
 }

@@ -176,6 +176,14 @@ pub fn generated(original: Puzzle, puzzle: Puzzle, settings: Settings) -> Text {
   puzzle_file(comment, puzzle)
 }
 
+pub fn generated_unique(original: Puzzle, puzzle: Puzzle, settings: Settings) -> Text {
+  proved require rivals.is_only_shortest(puzzle.level, puzzle.solution)
+  claim level_file.parse(result) == LevelFile { level: puzzle.level, solution: puzzle.solution }
+
+  removed = removed_count(original.level, puzzle.level)
+  puzzle_file("Seed {settings.seed} removed {removed}. {only_solution(puzzle)}", puzzle)
+}
+
 pub fn enforced(original: Level, puzzle: Puzzle) -> Text {
   proved require rivals.is_only_shortest(puzzle.level, puzzle.solution)
   claim level_file.parse(result) == LevelFile { level: puzzle.level, solution: puzzle.solution }
@@ -209,8 +217,16 @@ fn reads_as(text: Str, file: LevelFile) -> Bool {
 }
 
 pub fn nothing_harder(original: Puzzle, settings: Settings) -> Text {
+  "found no harder level{limit_and_length(original, settings)}"
+}
+
+pub fn nothing_unique(original: Puzzle, settings: Settings) -> Text {
+  "found no harder level with one shortest solution{limit_and_length(original, settings)}"
+}
+
+fn limit_and_length(original: Puzzle, settings: Settings) -> Text {
   within = if settings.max_moves is some(limit) { " within {move_count(limit)}" } else { "" }
-  "found no harder level{within}; this one takes {move_count(original.solution.size)}"
+  "{within}; this one takes {move_count(original.solution.size)}"
 }
 
 pub fn not_enforced(level: Level, moves: [Move], refusal: Refusal) -> Text {

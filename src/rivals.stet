@@ -16,6 +16,24 @@ pub spec fn is_only_shortest(level: Level, moves: [Move]) -> Bool {
   level.is_solved_by(moves) and every other: List<Move> { not is_rival(level, moves, other) }
 }
 
+// Each tile that the original has and the level lacks would let in a rival.
+pub spec fn needs_every_gap(level: Level, moves: [Move], original: Level) -> Bool {
+  every tile: Tile {
+    if original.floor.has(tile) and not level.floor.has(tile) { lets_in_rival(level, moves, tile) }
+  }
+}
+
+// There's a rival on this tile and some of the level's.
+pub spec fn lets_in_rival(level: Level, moves: [Move], tile: Tile) -> Bool {
+  any part: Level {
+    part == Level { ..level, floor: part.floor }
+      and (every other: Tile {
+        if part.floor.has(other) { other == tile or level.floor.has(other) }
+      })
+      and any rival: List<Move> { is_rival(part, moves, rival) }
+  }
+}
+
 // Returns the shortest rival, and of those the first in alphabetical order.
 pub fn first_rival(level: Level, moves: [Move]) -> List<Move>? {
   require level.replay(moves) is :home
