@@ -18,6 +18,26 @@ pub fn Level.without(self, tile: Tile) -> Level {
   level
 }
 
+// Returns the level with these tiles laid, on squares that are in its rows.
+pub fn Level.with_tiles(self, tiles: [Tile]) -> Level {
+  claim @is_within(result)
+  claim every tile: Tile {
+    result.floor.has(tile) == (@floor.has(tile) or tiles.has(tile))
+  }
+
+  var level = self
+  for at, tile in tiles {
+    invariant @is_within(level)
+    invariant every other: Tile {
+      level.floor.has(other) == (@floor.has(other) or tiles[..at].has(other))
+    }
+
+    level.floor.set(tile, true)
+  }
+
+  level
+}
+
 // It's the other level, with some tiles or none removed.
 pub spec fn Level.is_within(self, other: Level) -> Bool {
   self == Level { ..other, floor: @floor } and every tile: Tile {
@@ -65,6 +85,14 @@ pub fn Level.step(self, pose: Pose, move: Move) -> Pose? {
   if @stands(next) { next } else { none }
 }
 
+// Laying tiles never makes the piece fall.
+pub proof fn still_stands(fewer: Level, more: Level, pose: Pose) {
+  require fewer.is_within(more), fewer.stands(pose) returns _, fewer.stands(pose)
+  claim more.stands(pose)
+
+  prove every tile in fewer.support(pose) { more.support(pose).has(tile) }
+}
+
 pub fn Level.is_home(self, pose: Pose) -> Bool {
   // The marked cube is on the goal, with its marked face down.
   claim result
@@ -90,7 +118,7 @@ pub spec fn Level.has_no_solution(self) -> Bool {
 }
 
 // Where these moves leave the piece, or none if it falls.
-spec fn Level.pose_after(self, moves: [Move]) -> Pose? {
+pub spec fn Level.pose_after(self, moves: [Move]) -> Pose? {
   last = moves.last() else return @start
   pose = try @pose_after(moves[..moves.size - 1])
   if @step(pose, last) returns _ { @step(pose, last) } else { none }

@@ -136,7 +136,7 @@ fn starts_over_floor(level: Level) -> Bool {
     and level.floor.rows.any(row => -level.piece.size.x < level.start.x < row.size)
 }
 
-table move_letter(move: Move) -> u8 {
+pub table move_letter(move: Move) -> u8 {
   :north => 'N'
   :south => 'S'
   :east  => 'E'

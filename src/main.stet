@@ -159,10 +159,9 @@ fn GenerateOptions.settings(self) -> Settings {
 fn enforce(level: Level, moves: [Move]) -> Text {
   claim if succeeds {
     file = level_file.parse(result)
-    file.level.is_within(level)
-      and file.solution is some(written)
+    file.solution is some(written)
       and written == moves
-      and rivals.is_only_shortest(file.level, moves)
+      and rivals.is_enforced(file.level, moves, level)
   }
 
   enforced = rivals.enforce(level, moves) catch refusal {

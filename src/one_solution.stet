@@ -67,16 +67,33 @@ fn unique_rounds(
   settings: Settings,
   edit rng: random.Rng,
 ) -> Puzzle? {
+  proved require is_draft(draft, original, settings)
+  claim if result is some(puzzle) { is_finished(puzzle, original, fewest, settings) }
+  claim if result is none {
+    draft.solution.size < fewest or not rivals.is_only_shortest(draft.level, draft.solution)
+  }
+
   var tiles = spare_tiles(original)
-  var best: Puzzle? = if draft.counts(fewest) { draft.refilled(tiles) } else { none }
+  var best: Puzzle? = if draft.counts(fewest) { draft.refilled(original, tiles) } else { none }
   for _ in 0..settings.rounds {
+    invariant are_spare(tiles, original) and has_every_spare(tiles, original)
+    invariant if best is some(puzzle) { is_finished(puzzle, original, fewest, settings) }
+    invariant if best is none {
+      draft.solution.size < fewest or not rivals.is_only_shortest(draft.level, draft.solution)
+    }
+
     var tried = copy (best else draft)
     rng.shuffle(edit tiles)
-    for tile in tiles { tried.try_square(tile, false, settings) }
+    for tile in tiles {
+      invariant is_draft(tried, original, settings)
+
+      tried.try_square(tile, false, settings)
+    }
+
     if not tried.counts(fewest) { continue }
 
     rng.shuffle(edit tiles)
-    best = tried.refilled(tiles)
+    best = tried.refilled(original, tiles)
     if tried.solution.size == settings.max_moves { break }
   }
 
@@ -84,7 +101,25 @@ fn unique_rounds(
 }
 
 fn unique_with_one_tile(original: Puzzle, fewest: Int, settings: Settings) -> Puzzle? {
-  for tile in spare_tiles(original.level) {
+  proved require solver.is_shortest(original.level, original.solution)
+  proved require is_draft(original, original.level, settings)
+  proved require fewest
+    == original.solution.size
+      + if rivals.is_only_shortest(original.level, original.solution) { 1 } else { 0 }
+  claim if result is some(puzzle) {
+    is_draft(puzzle, original.level, settings)
+      and puzzle.solution.size >= fewest
+      and rivals.is_only_shortest(puzzle.level, puzzle.solution)
+  }
+
+  claim if result is none { no_one_tile_makes_unique(original.level, settings.max_moves) }
+
+  tiles = spare_tiles(original.level)
+  for at, tile in tiles {
+    invariant every done in tiles[..at] {
+      not is_unique_answer(original.level.without(done), original.level, settings.max_moves)
+    }
+
     var tried = copy original
     tried.try_square(tile, false, settings)
     if tried.counts(fewest) { return tried }
@@ -97,6 +132,27 @@ fn Puzzle.counts(self, fewest: Int) -> Bool { @solution.size >= fewest and not @
 
 fn Puzzle.has_rival(self) -> Bool { rivals.first_rival(@level, @solution) is not none }
 
-fn Puzzle.refilled(self, tiles: [Tile]) -> Puzzle {
-  Puzzle { level: rivals.refilled(@level, @solution, tiles), solution: @solution }
+fn Puzzle.refilled(self, original: Level, tiles: [Tile]) -> Puzzle {
+  proved require rivals.is_only_shortest(@level, @solution) and is_cut_from(@level, original)
+  proved require are_spare(tiles, original) and has_every_spare(tiles, original)
+  claim result.solution == @solution and rivals.is_only_shortest(result.level, @solution)
+  claim is_cut_from(result.level, original)
+  claim rivals.needs_every_gap(result.level, @solution, original)
+
+  level = rivals.refilled(@level, @solution, tiles)
+  if not level.stands(level.start) { panic("laying tiles never makes the piece fall") }
+  Puzzle { level, solution: @solution }
+}
+
+spec fn is_finished(puzzle: Puzzle, original: Level, fewest: Int, settings: Settings) -> Bool {
+  is_draft(puzzle, original, settings)
+    and puzzle.solution.size >= fewest
+    and rivals.is_only_shortest(puzzle.level, puzzle.solution)
+    and rivals.needs_every_gap(puzzle.level, puzzle.solution, original)
+}
+
+spec fn has_every_spare(tiles: [Tile], original: Level) -> Bool {
+  every tile: Tile {
+    if original.floor.has(tile) and tile != original.goal { tiles.has(tile) }
+  }
 }

@@ -34,17 +34,32 @@ pub spec fn lets_in_rival(level: Level, moves: [Move], tile: Tile) -> Bool {
   }
 }
 
-// Returns the shortest rival, and of those the first in alphabetical order.
+// It's a shortest rival, and of those the first in alphabetical order.
+pub spec fn is_first_rival(level: Level, moves: [Move], rival: [Move]) -> Bool {
+  is_rival(level, moves, rival) and solver.is_shortest(level, rival) and every other: List<Move> {
+    if solver.is_shortest(level, other) and other != moves and other != rival {
+      solutions.is_before(rival, other)
+    }
+  }
+}
+
 pub fn first_rival(level: Level, moves: [Move]) -> List<Move>? {
   require level.replay(moves) is :home
   claim (result is none) == is_only_shortest(level, moves)
-  claim if result is some(rival) {
-    is_rival(level, moves, rival) and solver.is_shortest(level, rival)
-  }
+  claim if result is some(rival) { is_first_rival(level, moves, rival) }
 
   found = solutions.find(level) else panic("the moves are a solution")
+  proof solutions.are_the_shortest(level, found)
   first = try found.nth(level, 0)
-  if first != moves { first } else { found.nth(level, 1) }
+  prove solver.is_shortest(level, first) and first.size <= moves.size
+  if first != moves {
+    prove is_first_rival(level, moves, first)
+    return first
+  }
+
+  second = try found.nth(level, 1)
+  prove is_first_rival(level, moves, second)
+  second
 }
 
 // Why some moves can't be enforced.
@@ -53,22 +68,67 @@ pub type Refusal = no_win | rival(List<Move>)
 // Keeps the tiles that the moves use, and then in reading order each other tile that it can.
 pub fn enforce(level: Level, moves: [Move]) -> Level {
   claim (fails :no_win) == not level.is_solved_by(moves)
-  claim if succeeds { is_only_shortest(result, moves) and result.is_within(level) }
+  claim if fails :rival(rival) {
+    any bare: Level {
+      bare.is_within(level)
+        and (every tile: Tile {
+          bare.floor.has(tile) == is_used(level, moves, tile, moves.size)
+        })
+        and is_first_rival(bare, moves, rival)
+    }
+  }
+
+  claim if succeeds { is_enforced(result, moves, level) }
 
   if level.replay(moves) is not :home { fail Refusal.no_win }
   used = used_tiles(level, moves)
   spare = level.floor.tiles().filter(tile => not used.has(tile))
   var bare = level
-  for tile in spare { bare.floor.set(tile, false) }
+  for at, tile in spare {
+    invariant bare.is_within(level)
+    invariant every other: Tile {
+      bare.floor.has(other) == (level.floor.has(other) and not spare[..at].has(other))
+    }
+
+    bare.floor.set(tile, false)
+  }
+
+  prove every tile: Tile { bare.floor.has(tile) == used.has(tile) }
   if first_rival(bare, moves) is some(rival) { fail Refusal.rival(rival) }
   refilled(bare, moves, spare)
 }
 
-// Returns the tiles that bear the piece at the start, or after any of the moves.
+pub spec fn is_enforced(level: Level, moves: [Move], original: Level) -> Bool {
+  level.is_within(original)
+    and is_only_shortest(level, moves)
+    and needs_every_gap(level, moves, original)
+    and every tile: Tile {
+      if is_used(original, moves, tile, moves.size) { level.floor.has(tile) }
+    }
+}
+
+// The tile bears the piece at the start, or after one of the first `count` moves.
+pub spec fn is_used(level: Level, moves: [Move], tile: Tile, count: Int) -> Bool {
+  any played in 0..=min(count, moves.size) {
+    level.pose_after(moves[..played]) is some(pose)
+      and level.support(pose) returns _
+      and level.support(pose).has(tile)
+  }
+}
+
 fn used_tiles(level: Level, moves: [Move]) -> Set<Tile> {
+  claim every tile: Tile { result.has(tile) == is_used(level, moves, tile, moves.size) }
+  claim every tile in result { level.floor.has(tile) }
+
   var pose = level.start, used = Set.of(level.support(level.start))
-  for move in moves {
-    pose = level.piece.roll(pose, move)
+  prove level.pose_after(moves[..0]) == pose
+  for at, move in moves {
+    invariant level.pose_after(moves[..at]) == pose
+    invariant every tile: Tile { used.has(tile) == is_used(level, moves, tile, at) }
+    invariant every tile in used { level.floor.has(tile) }
+
+    pose = level.step(pose, move) else panic("the moves win")
+    prove level.pose_after(moves[..at + 1]) == pose
     used.extend(level.support(pose))
   }
 
@@ -78,24 +138,47 @@ fn used_tiles(level: Level, moves: [Move]) -> Set<Tile> {
 // Lays each of the tiles in turn, unless it would let in a rival.
 pub fn refilled(bare: Level, moves: [Move], tiles: [Tile]) -> Level {
   proved require is_only_shortest(bare, moves)
-  claim is_only_shortest(result, moves)
+  claim is_only_shortest(result, moves) and bare.is_within(result)
+  claim every tile: Tile {
+    if result.floor.has(tile) { bare.floor.has(tile) or tiles.has(tile) }
+  }
+
+  claim every tile in tiles { result.floor.has(tile) or lets_in_rival(result, moves, tile) }
 
   // Most tiles can be laid, so they're tried in batches, which grow for as long as they succeed.
   var level = bare, done = 0, batch_size = 1
   while done < tiles.size {
+    invariant 0 <= done <= tiles.size and batch_size >= 1
+    invariant is_only_shortest(level, moves) and bare.is_within(level)
+    invariant every tile: Tile {
+      if level.floor.has(tile) { bare.floor.has(tile) or tiles.has(tile) }
+    }
+
+    invariant every tile in tiles[..done] {
+      level.floor.has(tile) or lets_in_rival(level, moves, tile)
+    }
+
     batch = tiles[done..].first_items(batch_size)
-    var tried = level
-    for tile in batch { tried.floor.set(tile, true) }
+    tried = level.with_tiles(batch)
     if first_rival(tried, moves) is none {
+      proof still_let_in(level, tried, moves)
       level = tried
       done += batch.size
       batch_size = 2 * batch.size
     } else if batch.size > 1 {
       batch_size = batch.size / 2
     } else {
+      prove lets_in_rival(level, moves, tiles[done])
       done += 1
     }
   }
 
   level
+}
+
+proof fn still_let_in(fewer: Level, more: Level, moves: [Move]) {
+  require fewer.is_within(more)
+  claim every tile: Tile {
+    if lets_in_rival(fewer, moves, tile) { lets_in_rival(more, moves, tile) }
+  }
 }

@@ -26,17 +26,34 @@ pub fn layers(level: Level) -> List<List<Pose>>? {
 
   found = try search(level)
   var by_depth = List.filled(found.visits[found.home].depth + 1, List<Pose>())
-  for pose, visit in found.visits { by_depth[visit.depth].push(pose) }
+  for pose, visit in found.visits {
+    invariant every depth, layer in by_depth {
+      every other: Pose {
+        layer.has(other) == (found.visits.get(other)?.depth == depth and not _rest.has(other))
+      }
+    }
+
+    by_depth[visit.depth].push(pose)
+  }
+
+  proof sorted_into_layers(level, found, by_depth)
   by_depth
 }
 
-// Every shortest solution takes one pose from each layer.
+// Every solution has to pass through all the layers, and a shortest one takes a pose from each.
 pub spec fn are_layers(level: Level, found: [List<Pose>]) -> Bool {
-  (any moves: List<Move> { is_shortest(level, moves) and moves.size + 1 == found.size })
+  found.size > 0
+    and needs_moves(level, found.size - 1)
     and found[0].has(level.start)
     and every depth in 1..found.size {
       leads_into(level, found[depth - 1], found[depth], found.size - 1 - depth)
     }
+}
+
+pub spec fn needs_moves(level: Level, count: Int) -> Bool {
+  every moves: List<Move> {
+    if level.is_solved_by(moves) { moves.size >= count }
+  }
 }
 
 // A move from the layer is into the next, if it leaves the piece `left` moves from home.

@@ -126,3 +126,43 @@ proof fn no_solution(level: Level, visits: Map<Pose, Visit>, depth: Int) {
     way_home_is_long(level, visits, depth, level.start, moves)
   }
 }
+
+proof fn sorted_into_layers(level: Level, found: Search, by_depth: [List<Pose>]) {
+  require has_arrived(level, found), by_depth.size == found.visits[found.home].depth + 1
+  require by_depth.size > 0
+  require every depth, layer in by_depth { is_layer(found.visits, layer, depth) }
+  claim are_layers(level, by_depth)
+
+  last = by_depth.size - 1
+  no_shorter_solution(level, found.visits, last)
+  prove every depth in 1..by_depth.size {
+    leads_into(level, by_depth[depth - 1], by_depth[depth], by_depth.size - 1 - depth)
+  } by {
+    no_layer_is_skipped(level, found.visits, last, by_depth[depth - 1], by_depth[depth], depth)
+  }
+}
+
+proof fn no_layer_is_skipped(
+  level: Level,
+  visits: Map<Pose, Visit>,
+  last: Int,
+  layer: [Pose],
+  next: [Pose],
+  depth: Int,
+) {
+  require is_searched(level, visits, last), depth <= last
+  require is_layer(visits, layer, depth - 1), is_layer(visits, next, depth)
+  claim leads_into(level, layer, next, last - depth)
+
+  prove every from in layer {
+    every move: Move { is_tried(level, visits, from, move, depth - 1) }
+  }
+
+  prove every pose, visit in visits {
+    every rest: List<Move> {
+      if level.leads_home(pose, rest) { visit.depth + rest.size >= last }
+    }
+  } by {
+    way_home_is_long(level, visits, last, pose, rest)
+  }
+}
