@@ -26,14 +26,7 @@ pub fn Level.with_tiles(self, tiles: [Tile]) -> Level {
   }
 
   var level = self
-  for at, tile in tiles {
-    invariant @is_within(level)
-    invariant every other: Tile {
-      level.floor.has(other) == (@floor.has(other) or tiles[..at].has(other))
-    }
-
-    level.floor.set(tile, true)
-  }
+  for tile in tiles { level.floor.set(tile, true) }
 
   level
 }

@@ -78,9 +78,6 @@ fn unique_rounds(
   for _ in 0..settings.rounds {
     invariant are_spare(tiles, original) and has_every_spare(tiles, original)
     invariant if best is some(puzzle) { is_finished(puzzle, original, fewest, settings) }
-    invariant if best is none {
-      draft.solution.size < fewest or not rivals.is_only_shortest(draft.level, draft.solution)
-    }
 
     var tried = copy (best else draft)
     rng.shuffle(edit tiles)

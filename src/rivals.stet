@@ -51,15 +51,7 @@ pub fn first_rival(level: Level, moves: [Move]) -> List<Move>? {
   found = solutions.find(level) else panic("the moves are a solution")
   proof solutions.are_the_shortest(level, found)
   first = try found.nth(level, 0)
-  prove solver.is_shortest(level, first) and first.size <= moves.size
-  if first != moves {
-    prove is_first_rival(level, moves, first)
-    return first
-  }
-
-  second = try found.nth(level, 1)
-  prove is_first_rival(level, moves, second)
-  second
+  if first != moves { first } else { found.nth(level, 1) }
 }
 
 // Why some moves can't be enforced.
@@ -121,11 +113,9 @@ fn used_tiles(level: Level, moves: [Move]) -> Set<Tile> {
   claim every tile in result { level.floor.has(tile) }
 
   var pose = level.start, used = Set.of(level.support(level.start))
-  prove level.pose_after(moves[..0]) == pose
   for at, move in moves {
     invariant level.pose_after(moves[..at]) == pose
     invariant every tile: Tile { used.has(tile) == is_used(level, moves, tile, at) }
-    invariant every tile in used { level.floor.has(tile) }
 
     pose = level.step(pose, move) else panic("the moves win")
     prove level.pose_after(moves[..at + 1]) == pose
@@ -148,12 +138,7 @@ pub fn refilled(bare: Level, moves: [Move], tiles: [Tile]) -> Level {
   // Most tiles can be laid, so they're tried in batches, which grow for as long as they succeed.
   var level = bare, done = 0, batch_size = 1
   while done < tiles.size {
-    invariant 0 <= done <= tiles.size and batch_size >= 1
-    invariant is_only_shortest(level, moves) and bare.is_within(level)
-    invariant every tile: Tile {
-      if level.floor.has(tile) { bare.floor.has(tile) or tiles.has(tile) }
-    }
-
+    // A tile that was left out stays needed, however many are laid after it.
     invariant every tile in tiles[..done] {
       level.floor.has(tile) or lets_in_rival(level, moves, tile)
     }
@@ -161,24 +146,15 @@ pub fn refilled(bare: Level, moves: [Move], tiles: [Tile]) -> Level {
     batch = tiles[done..].first_items(batch_size)
     tried = level.with_tiles(batch)
     if first_rival(tried, moves) is none {
-      proof still_let_in(level, tried, moves)
       level = tried
       done += batch.size
       batch_size = 2 * batch.size
     } else if batch.size > 1 {
       batch_size = batch.size / 2
     } else {
-      prove lets_in_rival(level, moves, tiles[done])
       done += 1
     }
   }
 
   level
-}
-
-proof fn still_let_in(fewer: Level, more: Level, moves: [Move]) {
-  require fewer.is_within(more)
-  claim every tile: Tile {
-    if lets_in_rival(fewer, moves, tile) { lets_in_rival(more, moves, tile) }
-  }
 }

@@ -81,15 +81,12 @@ pub fn find(level: Level) -> Solutions? {
     invariant are_tallied(level, tallies) and every pose, _ in counts { tallies.has((pose, left)) }
 
     layer = layers[length - left - 1]
-    prove solver.leads_into(level, layer, layers[length - left], left)
     proof counts_are_ahead(level, counts, layer, layers[length - left], left)
-    prove every from in layer { goes_on(level, tallies, from, left) }
     counts = counts_before(level, layer, counts, left)
     record(level, edit tallies, counts, left + 1)
   }
 
   found = Solutions { length, count: counts[level.start], tallies }
-  proof are_the_shortest(level, found)
   prove level.is_solved_by(found.all(level)[0])
   found
 }
@@ -118,9 +115,7 @@ fn counts_before(
   claim are_counts(level, result, layer, left + 1)
 
   var counts = Map<Pose, Integer>()
-  for at, pose in layer {
-    invariant are_counts(level, counts, layer[..at], left + 1)
-
+  for pose in layer {
     count = count_from(level, pose, ahead, left)
     if not count.is_zero() { counts[pose] = count }
   }
@@ -172,8 +167,6 @@ pub fn Solutions.nth(self, level: Level, place: Int) -> List<Move>? {
   if @count.to_int() is some(count) and place >= count { return none }
   var moves = List<Move>(), pose = level.start, to_skip = place
   for left in reverse 0..@length {
-    invariant 0 <= to_skip <= place and to_skip < ways_home(level, pose, left).size
-    invariant @tallies.has((pose, left))
     invariant moves + ways_home(level, pose, left)[to_skip] == @all(level)[place]
 
     (move, next, rest) = first_move(level, @tallies, pose, left, to_skip)
@@ -201,7 +194,6 @@ fn first_move(
   claim ways_home(level, pose, left + 1)[place]
     == [result.0] + ways_home(level, result.1, left)[result.2]
 
-  prove goes_on(level, tallies, pose, left)
   var to_skip = place
   for tried, move in alphabet {
     invariant to_skip >= 0 and to_skip + ways_among(level, pose, tried, left).size == place

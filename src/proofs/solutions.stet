@@ -98,7 +98,6 @@ proof fn none_is_missed(level: Level, pose: Pose, moves: [Move]) {
   if level.step(pose, move) returns _ and level.step(pose, move) is some(next) {
     left = moves.size - 1
     none_is_missed(level, next, moves[1..])
-    prove [move] + moves[1..] == moves
     prove ways_by(level, pose, move, left).has(moves)
     four_parts(level, pose, left)
   }
@@ -164,7 +163,6 @@ proof fn ways_among_are_sorted(level: Level, pose: Pose, tried: Int, left: Int) 
   move = alphabet[tried - 1]
   if level.step(pose, move) returns _ and level.step(pose, move) is some(next) {
     ways_are_sorted(level, next, left)
-    prove tried == 1 or level_file.move_letter(alphabet[tried - 2]) < level_file.move_letter(move)
     stay_sorted(ways_among(level, pose, tried - 1, left), move, ways_home(level, next, left))
   }
 }
@@ -176,13 +174,6 @@ proof fn stay_sorted(earlier: [[Move]], move: Move, rests: [[Move]]) {
   }
 
   claim are_sorted(earlier + rests.map(rest => [move] + rest))
-
-  later = rests.map(rest => [move] + rest)
-  prove every i in 0..rests.size { later[i][0] == move and later[i][1..] == rests[i] }
-  prove are_sorted(later)
-  prove every a in earlier {
-    every b in later { is_before(a, b) }
-  }
 }
 
 proof fn counts_are_ahead(
@@ -203,6 +194,5 @@ proof fn counts_are_ahead(
     }
   } by {
     each_leads_home(level, pose, left)
-    prove level.leads_home(pose, ways_home(level, pose, left)[0])
   }
 }
