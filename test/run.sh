@@ -46,6 +46,7 @@ if [ -w /dev/full ]; then
     expect_exit 3 sh -c '"$0" "$1" "$2" > /dev/full' "$PROGRAM" "$command" "$levels/tower.txt"
     expect_text err 'the output is incomplete'
   done
+  expect_exit 3 sh -c '"$0" enforce ell E > /dev/full' "$PROGRAM"
 fi
 
 expect_exit 2 "$PROGRAM" replay missing
