@@ -43,6 +43,16 @@ SENESWNE
 An odd shape can often put its mark on only a few tiles. If the goal isn't one of them, `solve` maps
 those that are.
 
+`solutions` counts the shortest solutions exactly, and lists the first 10 in alphabetical order, or as
+many as `--list` says. Two differ if their letters do.
+
+```console
+$ out/oddblock solutions levels/tower.txt --list 1
+The level has 2 shortest solutions of 8 moves:
+ESWSEEES
+and 1 more
+```
+
 `replay` shows the position, the orientation and the tiles that bear the piece after each move.
 Without moves, it plays the level's own solution. `--draw` adds the view from above, where `o` is the
 piece, `m` is its marked cube, and capitals bear weight.
@@ -102,13 +112,34 @@ $ out/oddblock generate levels/tower.txt | out/oddblock replay - | tail -n 1
 The marked face is on the goal after 90 moves.
 ```
 
-The exit code is 0 for success, and 1 if there's no solution, the moves don't win or nothing harder
-was found. It's 2 for bad input, and 3 if the output couldn't be written. If its reader goes away, as
-`head` does, the program stops quietly with 141.
+With `--unique`, the new level has just one shortest solution. That may be as long as before if the
+original had several, so `--max-moves` at the level's own length only closes the rivals. Putting back
+any one removed tile would shorten the solution or add a second.
+
+```console
+$ out/oddblock generate levels/tower.txt --unique --max-moves 20 | head -n 1
+// Seed 1 removed 11 tiles. The only shortest solution has 20 moves.
+```
+
+`enforce` removes tiles so that your moves become the only shortest solution, even if there are
+shorter ones now. Without moves, it takes the level's own solution. It keeps the tiles that bear the
+piece on your way, and then in reading order each other tile that it can, and prints the level as
+`generate` does. If your moves' own tiles allow a rival that's no longer, it names that instead.
+
+```console
+$ out/oddblock enforce levels/tower.txt SEEESWSE | head -n 1
+// Removed 2 tiles. The only shortest solution has 8 moves.
+```
+
+The exit code is 0 for success, and 1 if there's no solution, the moves don't win or can't be
+enforced, or nothing harder was found. It's 2 for bad input, and 3 if the output couldn't be written.
+If its reader goes away, as `head` does, the program stops quietly with 141.
 
 Solving an open floor of 1,000 by 1,000 tiles takes about 5 s and 1 GB. Generating solves the level
 again for most tiles, so its time grows with the square of the area: under a second for 14 by 10,
-7 s for 30 by 30, and a minute for 50 by 50.
+7 s for 30 by 30, and a minute for 50 by 50. `--unique` takes about as long. Counting solutions takes
+under a second for 300 by 300, and 7 s for 1,000 by 1,000. Enforcing a route from corner to corner
+takes about 2 s for 50 by 50, and up to 20 s for 100 by 100.
 
 ## What's proved
 
@@ -123,7 +154,9 @@ These hold for every level, in any run that finishes. A number that overflowed w
 - A replay succeeds exactly when no move falls and the marked face ends up on the goal. If one
   falls, it names the first that does.
 - The solver's solution replays, none is shorter, and its letters read back as the same moves.
-- When `solve`, `dead-ends` or `generate` says that there's no solution, there is none.
+- When `solve`, `solutions`, `dead-ends` or `generate` says that there's no solution, there is none.
+- The count of shortest solutions is exact. The solution at each place in the list is the one that has
+  that place in alphabetical order, so each is a shortest one and none comes twice.
 - The positions that `dead-ends` works from are just those that play can reach, with just the moves
   that don't fall. Two count as one only if they look alike, and then they also play alike.
 - Given the dead ends, a tile gets `x` exactly when it bears the piece only in those, and `-` exactly
@@ -131,19 +164,29 @@ These hold for every level, in any run that finishes. A number that overflowed w
 - A generated level is the original with only tiles removed. It keeps its goal, its piece stands at
   the start, and its solution replays, is a shortest one and is within `--max-moves`.
 - When `generate` says that it found no harder level, removing any one tile won't make one that's
-  within `--max-moves`. Removing several still might.
+  within `--max-moves`. Removing several still might. The same goes for `--unique`.
+- A level from `enforce` or `generate --unique` is the original with only tiles removed. Its solution
+  replays, and no other moves win in as few. Each removed tile allows a rival along with tiles that
+  were kept, and laying more tiles never makes the piece fall.
+- A level from `generate --unique` has a longer solution than the original, or one as long where the
+  original had several.
+- A level from `enforce` has your moves as its solution, and every tile that bears the piece on their
+  way. It refuses only moves that don't win, or that have a rival on their own tiles. The rival that
+  it names is the shortest, and then the first in alphabetical order.
 
 The proofs start from the cubes and tiles that the reader found in the file, and stop at the values
-that are printed. Only a generated level's claim is about the printed text. They take as given which
-way each direction points, and which letter stands for it.
+that are printed. Only the claims on a generated or enforced level are about the printed text. They
+take as given which way each direction points, and which letter stands for it.
 
 ## What's checked on every run
 
 It's proved that these checks aren't skipped, and that passing them means what's said here. That they
 pass is only tested.
 
-- A generated level is harder than the original.
-- A generated level's text reads back as that very level and solution.
+- A level that's generated without `--unique` is harder than the original. With it, the piece still
+  stands at the start.
+- A generated or enforced level's text reads back as that very level and solution.
+- Moves still win on each floor that's searched for their rivals.
 - No position in a dead end is on a route to the goal that passes no position twice, and every other
   position is on one.
 
@@ -151,13 +194,17 @@ If one of them failed, that would be a bug, and the program would print no answe
 
 ## What's only tested
 
-The first three are compared, on random levels, with a separate model that moves each cube. The solver
-is compared with it too.
+The first three are compared, on random levels, with a separate model that moves each cube. The solver,
+the count, the list, `enforce` and `generate --unique` are compared with it too.
 
 - How the dead positions are grouped into dead ends, and what's printed of them: each one's size,
   depth and way in, the totals and the map.
 - The tiles where the mark can land, and each line and picture of a replay.
 - Reading a piece's drawing, and which pieces are refused.
-- That the generator finds harder levels that need several tiles removed, and that each tile it
-  removes closes a shortcut. It doesn't promise the hardest.
+- That the generator finds harder levels that need several tiles removed, and that without `--unique`
+  each tile it removes closes a shortcut. It doesn't promise the hardest.
+- That on an open floor of 10 by 8 with `--max-moves 20`, `--unique` succeeds about as often as plain
+  `generate`, with solutions about as long. With no limit, they tend to be shorter.
+- That `enforce` decides the tiles in reading order.
+- How many solutions `solutions` lists, and how many more it says there are.
 - The rest of reading and writing level files, the messages and the exit codes.
