@@ -13,14 +13,17 @@ None.
 3. A solution that I'm given replays without a fall, and ends with the marked face on the goal.
 4. There's no shorter solution than the one I'm given, and "no solution" means there's none.
 5. A generated level is my level with only tiles removed. It's harder than mine, and it comes with
-   a shortest solution that replays. I'm never told that none was found if removing one tile would
-   make one, within my limit on moves.
+   a shortest solution that replays. I'm never told that none was found if removing one `#` tile
+   would make one, within my limit on moves.
 6. Nothing that's called a dead end is on a real route to the goal, and no dead end is missed.
 7. The count is exactly the number of shortest solutions, and each one listed is a different one of
    them. Two solutions differ if their letters differ.
 8. When I'm told that a level's solution is the only shortest one, it replays, and no other moves win
    in as few.
 9. A level from `enforce` or `generate --unique` is my level with only tiles removed.
+10. Every fixed tile of mine is in the level that I get back, in the same place and still fixed, and
+    no other tile has become fixed.
+11. A fixed tile bears the piece exactly as any other tile does.
 
 ## Other rules
 
@@ -54,6 +57,8 @@ None.
 - `enforce` refuses moves that cross the goal and come back, since stopping there is a shorter rival.
   If the start is on the goal, that rival has no letters, so the message says so in words. Empty moves
   count as moves, and are that level's only shortest solution.
+- `enforce` refuses moves that have a rival on their own tiles and the fixed ones together. If the
+  level has any fixed tile, the message names both kinds, whichever of them the rival uses.
 - The same level, seed and options always generate the same level. Putting back any one removed tile
   would shorten its solution, or with `--unique` shorten it or add a second shortest one. Without
   `--unique`, it may have more than one shortest solution.
