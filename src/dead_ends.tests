@@ -2,7 +2,7 @@ import ./level_file
 import ./maze { explore }
 import ./model
 import ./report
-import ./samples { sample_level }
+import ./samples { each_sample, sample_level }
 import ./space { Move, Tile }
 
 // Gives each dead end as its way in, its size and its depth.
@@ -172,10 +172,10 @@ fn expect_map(level: Level) {
         if support.has(tile) { borne.push(is_live[index]) }
       }
 
-      if not row[x] { return "." }
+      if row[x] is :gap { return "." }
       if borne.is_empty() { return "-" }
       if not borne.has(true) { return "x" }
-      if tile == level.goal { "G" } else { "#" }
+      if tile == level.goal { "G" } else if row[x] is :fixed { "+" } else { "#" }
     })
 
     map.push("  " + letters.join(" "))
@@ -190,7 +190,7 @@ test "each dead end is printed once, with its size, its depth and a shortest way
 }
 
 test "the map marks just the tiles that bear the piece only in dead ends, or never" (seed: Int) {
-  level = sample_level(seed)
+  level = each_sample(seed)
   if model.fewest_moves(level) is not none { expect_map(level) }
 }
 

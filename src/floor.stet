@@ -1,21 +1,32 @@
 // The tiled floor. Its rows may differ in length, and all that's outside them is a gap.
 import ./space { Tile }
 
-pub data Floor { rows: List<List<Bool>> }
+// A fixed tile is like a plain one, except that it's never removed.
+pub type Square = gap | plain | fixed
+
+pub data Floor { rows: List<List<Square>> }
 
 pub fn Floor.has(self, tile: Tile) -> Bool {
-  claim result == (@rows.get(tile.y) is some(row) and row.get(tile.x) == true)
+  claim result == (@rows.get(tile.y) is some(row) and row.get(tile.x) is some(:plain | :fixed))
 
-  0 <= tile.y < @rows.size and 0 <= tile.x < @rows[tile.y].size and @rows[tile.y][tile.x]
+  0 <= tile.y < @rows.size
+    and 0 <= tile.x < @rows[tile.y].size
+    and @rows[tile.y][tile.x] is not :gap
 }
 
-// Lays or removes a tile, on a square that's in one of the rows.
+pub fn Floor.is_fixed(self, tile: Tile) -> Bool {
+  claim result == (@rows.get(tile.y) is some(row) and row.get(tile.x) is some(:fixed))
+
+  @has(tile) and @rows[tile.y][tile.x] is :fixed
+}
+
+// Lays or removes a plain tile, on a square that's in one of the rows.
 pub fn Floor.set(edit self, tile: Tile, is_there: Bool) {
   claim every other: Tile {
     @has(other) == if other == tile { is_there } else { (old self).has(other) }
   }
 
-  @rows[tile.y][tile.x] = is_there
+  @rows[tile.y][tile.x] = if is_there { :plain } else { :gap }
 }
 
 // Returns the tiles in reading order.
@@ -24,8 +35,8 @@ pub fn Floor.tiles(self) -> List<Tile> {
 
   var tiles = List<Tile>()
   for y, row in @rows {
-    for x, is_tile in row {
-      if is_tile { tiles.push(Tile { x, y }) }
+    for x, square in row {
+      if square is not :gap { tiles.push(Tile { x, y }) }
     }
   }
 

@@ -1,4 +1,4 @@
-import ./floor { Floor }
+import ./floor { Floor, Square }
 import ./level_file { LevelFile }
 import ./maze
 import ./model
@@ -177,7 +177,7 @@ test "a unique long way around is found, even if one of two has to be closed" {
 // Returns an open floor of 10 by 8, with a piece of 4 to 6 cubes and a goal that it can reach.
 fn open_sample(seed: Int) -> Level? {
   piece = sample_level(seed).piece
-  floor = Floor { rows: List.filled(8, List.filled(10, true)) }
+  floor = Floor { rows: List.filled(8, List.filled(10, Square.plain)) }
   start = Pose { x: 0, y: 0, orientation: Orientation.as_drawn() }
   level = Level { piece, floor, start, goal: Tile { x: 9, y: 7 } }
   if piece.cubes.size < 4 or not level.stands(start) { return none }

@@ -1,4 +1,5 @@
 import ./piece { Mark }
+import ./samples { fixed_sample, sample_level }
 import ./space { Orientation }
 
 // A bar that lies from west to east, starting at 0 0, with its east end marked.
@@ -6,7 +7,9 @@ fn bar_level(length: Int, rows: [Str], goal: Tile = Tile { x: 0, y: 0 }) -> Leve
   cubes = List.filled_by(length, x => Cube { x, y: 0, z: 0 })
   Level {
     piece: Piece(Set.of(cubes), Mark { cube: cubes[length - 1], side: :east }),
-    floor: Floor { rows: rows.map(row => row.bytes.map(square => square == '#')) },
+    floor: Floor {
+      rows: rows.map(row => row.bytes.map(letter => if letter == '#' { :plain } else { :gap })),
+    },
     start: Pose { x: 0, y: 0, orientation: Orientation.as_drawn() },
     goal,
   }
@@ -42,4 +45,15 @@ test "the piece is home only with its marked face on the goal" {
 
   // Here it stands on the goal with the mark on top.
   expect Level { ..level, goal: Tile { x: 5, y: 0 } }.replay([:east, :east, :east]) == :elsewhere
+}
+
+test "fixed tiles bear the piece as plain ones do" (seed: Int, moves: List<Move>) {
+  plain = sample_level(seed)
+  fixed = fixed_sample(seed)
+  var pose = plain.start
+  for move in moves {
+    expect fixed.support(pose) == plain.support(pose)
+    expect fixed.step(pose, move) == plain.step(pose, move)
+    pose = plain.step(pose, move) else continue
+  }
 }

@@ -1,5 +1,5 @@
 // Reads and writes levels as text. README.md describes the format.
-import ./floor { Floor }
+import ./floor { Floor, Square }
 import ./level { Level }
 import ./piece { Mark, Piece }
 import ./space { Cube, Move, Orientation, Pose, Side, Tile }
@@ -115,13 +115,22 @@ fn parse_floor(section: Section) -> (Floor, Tile) {
   var goals = List<Tile>()
   for y, row in section.rows {
     for x, letter in row.text.bytes {
-      if letter is not '#' | '.' | 'G' { fail row.mistake("draw the floor with #, . and G") }
+      if letter is not '#' | '+' | '.' | 'G' {
+        fail row.mistake("draw the floor with #, +, . and G")
+      }
+
       if letter == 'G' { goals.push(Tile { x, y }) }
     }
   }
 
   [goal] = goals else fail section.heading.mistake("the floor needs exactly one goal, G")
-  (Floor { rows: section.rows.map(row => row.text.bytes.map(letter => letter != '.')) }, goal)
+  (Floor { rows: section.rows.map(row => row.text.bytes.map(letter => square_of(letter))) }, goal)
+}
+
+table square_of(letter: u8) -> Square {
+  '.'  => :gap
+  '+'  => :fixed
+  else => :plain
 }
 
 fn parse_start(line: Line) -> Pose {
@@ -203,7 +212,8 @@ fn piece_text(piece: Piece) -> Text {
 }
 
 pub fn square_letter(level: Level, tile: Tile) -> u8 {
-  if not level.floor.has(tile) { '.' } else if tile == level.goal { 'G' } else { '#' }
+  if not level.floor.has(tile) { return '.' }
+  if tile == level.goal { 'G' } else if level.floor.is_fixed(tile) { '+' } else { '#' }
 }
 
 fn floor_text(level: Level) -> Text {

@@ -1,7 +1,7 @@
 import graph
 import random
 import ./model
-import ./samples { sample_level }
+import ./samples { each_sample, sample_level }
 
 const whole = "piece\n## .U\n#. ..\n\nfloor\n###\n#.G#\n\nstart 0 0\nsolution EN\n"
 
@@ -9,14 +9,21 @@ test "a file is read" {
   file = parse("// A screw.\r\n" + whole.replace("\n", " \r\n"))
   expect file.level.piece.size == Cube { x: 2, y: 2, z: 2 }
   expect file.level.piece.mark == Mark { cube: Cube { x: 1, y: 0, z: 1 }, side: :up }
-  expect file.level.floor.rows == [[true, true, true], [true, false, true, true]]
+  expect file.level.floor.rows == [[:plain, :plain, :plain], [:plain, :gap, :plain, :plain]]
   expect file.level.goal == Tile { x: 2, y: 1 }
   expect file.solution == [:east, :north]
   expect file.text() == whole
 }
 
+test "a + in the floor is a fixed tile, even under the piece" {
+  text = whole.replace("###\n#.G#", "++#\n+.G+")
+  file = parse(text)
+  expect file.level.floor.rows == [[:fixed, :fixed, :plain], [:fixed, :gap, :plain, :fixed]]
+  expect file.text() == text
+}
+
 test "what's written reads back the same" (seed: Int, solution: List<Move>?) {
-  file = LevelFile { level: sample_level(seed), solution }
+  file = LevelFile { level: each_sample(seed), solution }
   text = file.text()
   again = parse(text)
   expect Set.of(again.level.piece.cubes) == Set.of(file.level.piece.cubes)
@@ -98,7 +105,7 @@ test "the piece in play is the one that was drawn, and only a flawed one is refu
     mark: plus(plus(marked, out), shift),
   }
 
-  floor = Floor { rows: List.filled(4, List.filled(5, true)) }
+  floor = Floor { rows: List.filled(4, List.filled(5, Square.plain)) }
   text = "piece\n{drawing(cubes, marked, letter)}\nfloor\nG####\n{"#####\n".repeat(3)}start 2 1"
   level = parse(text).level catch mistake {
     if joined.size < cubes.size {
@@ -133,11 +140,13 @@ test "each mistake is named, with its line" {
   expect mistake_with("###", " ##") == "6: a line can't be indented; draw an empty square as ."
   expect mistake_with("#. ..", "#.") == "3: each row of the piece must show every layer"
   expect mistake_with("U", "é") == "2: draw the piece with #, . and one of N, S, E, W, U and D"
+  expect mistake_with("#. ..", "+. ..")
+    == "3: draw the piece with #, . and one of N, S, E, W, U and D"
   expect mistake_with("U", "#") == "1: the piece needs exactly one marked cube"
   expect mistake_with("#. ..", "D. ..") == "1: the piece needs exactly one marked cube"
   expect mistake_with("#. ..", ".. #.") == "1: the piece's cubes must all be joined face to face"
   expect mistake_with("U", "D").starts_with("1: the marked face can never touch the floor")
-  expect mistake_with("###", "# #") == "6: draw the floor with #, . and G"
+  expect mistake_with("###", "# #") == "6: draw the floor with #, +, . and G"
   expect mistake_with("G", "#") == "5: the floor needs exactly one goal, G"
   expect mistake_with("###", "##G") == "5: the floor needs exactly one goal, G"
   expect mistake_with("0 0", "0") == "9: expected a column and a row, as in start 0 2"
@@ -152,7 +161,10 @@ test "on rows of any lengths, a start is refused just if the model falls" (
   lengths: List<RowLength>,
 ) {
   drawn = sample_level(seed)
-  floor = Floor { rows: ([1] + lengths.first_items(5)).map(length => List.filled(length, true)) }
+  floor = Floor {
+    rows: ([1] + lengths.first_items(5)).map(length => List.filled(length, Square.plain)),
+  }
+
   for y in -3..=6 {
     for x in -3..=6 {
       level = Level {

@@ -1,7 +1,7 @@
 // These tests run the real main on a simulated machine.
 import server/scenarios { CommandResult, run_command, start_command }
 import ./model
-import ./samples { sample_level }
+import ./samples { fixed_sample, sample_level }
 
 // An L of three cubes, with the mark on the end of one arm.
 const ell = "piece\n#E\n#.\n\nfloor\n##G#\n####\n\nstart 0 0\n"
@@ -187,6 +187,73 @@ test "the moves that solve prints win in the model, and are as few as can be" (s
   }
 }
 
+test "maps and pictures draw a fixed tile as +, unless a mark covers it" with scenarios {
+  with_tool(() => {
+    corner = level_text("#E\n#.", ["+#.#+", "+##+G", "+++##"])
+    expect run_command("solutions -", input: corner)
+      == CommandResult { stdout: "The level has 1 shortest solution of 8 moves:\nSENESWNE\n" }
+    expect run_command("replay - S --draw", input: corner) == CommandResult {
+      exit_code: 1,
+      stdout: lines([
+        "start: at 0,0; top faces up, north side north, mark east; on 0,0 1,0 0,1",
+        "  O M . # +",
+        "  O # # + G",
+        "  + + + # #",
+        "",
+        "1 south: at 0,2; top faces south, north side up, mark east; on 0,2",
+        "  + # . # +",
+        "  + # # + G",
+        "  O m + # #",
+        "",
+        "The marked face isn't on the goal after 1 move.",
+      ]),
+    }
+
+    expect run_command("solve -", input: level_text("U", ["+#+#+#+G"])) == CommandResult {
+      exit_code: 1,
+      stdout: lines([
+        "There's no solution. The piece can reach 8 positions, and its mark lands only on *:",
+        "  + # * # + # * G",
+      ]),
+    }
+
+    expect run_command("dead-ends -", input: level_text("D", ["+#+#G", "#.+..", "+.#.+"]))
+      == CommandResult {
+        stdout: lines([
+          "The piece can reach 9 positions, with 4 in 2 dead ends.",
+          "",
+          "positions  depth  way in (the last move is the wrong turn)",
+          "        2      2  S",
+          "        2      2  EES",
+          "",
+          "Tiles that bear the piece only in dead ends are x, and those that never do are -:",
+          "  + # + # G",
+          "  x . x . .",
+          "  x . x . -",
+        ]),
+      }
+  })
+}
+
+// All that solve, solutions, dead-ends and replay print, and whether each one's answer is yes.
+fn play_answers(level: Level, moves: [Move]) -> Text {
+  var printed = List<u8>()
+  are_yes = (
+    solve(level, text => printed.extend(text)),
+    list_solutions(level, 10, text => printed.extend(text)),
+    list_dead_ends(level, text => printed.extend(text)),
+    report.replay(level, moves, true, text => printed.extend(text)),
+  )
+
+  "{printed.utf8_lossy()}{are_yes}"
+}
+
+test "in play, a + gives the answers that a # would" (seed: Int, moves: List<Move>) {
+  given = LevelFile { level: fixed_sample(seed), solution: none }.text()
+  expect play_answers(level_file.parse(given).level, moves).replace("+", "#")
+    == play_answers(level_file.parse(given.replace("+", "#")).level, moves)
+}
+
 test "what generate prints is a level that replays, and that solve agrees with" with scenarios {
   with_tool(() => {
     open_floor = "piece\n#E\n#.\nfloor\n{"#######\n".repeat(5)}######G\nstart 0 0"
@@ -369,6 +436,8 @@ test "bad input is refused with exit code 2" with scenarios {
     expect run_command("replay -", input: "") == refused("-: there's no piece line")
     expect run_command("replay -", input: ell.replace("0 0", "9 9"))
       == refused("-:9: the piece falls where it starts")
+    expect run_command("solve -", input: level_text("#E\n+.", ["##.##", "####G", "#####"]))
+      == refused("-:3: draw the piece with #, . and one of N, S, E, W, U and D")
     expect run_command("").exit_code == 2
     expect run_command("--help").stdout.contains("usage")
   })

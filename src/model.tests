@@ -47,7 +47,9 @@ pub fn support(floor: Floor, block: Block) -> List<Tile> {
   block.cubes
     .filter(cube => cube.2 == 1)
     .map(cube => Tile { x: cube.0.floor_div(2), y: cube.1.floor_div(2) })
-    .filter(tile => floor.rows.get(tile.y) is some(row) and row.get(tile.x) == true)
+    .filter(
+      tile => floor.rows.get(tile.y) is some(row) and row.get(tile.x) is some(:plain | :fixed)
+    )
 }
 
 pub fn stands(floor: Floor, block: Block) -> Bool {

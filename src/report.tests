@@ -1,7 +1,7 @@
 import random
 import ./maze { explore }
 import ./model
-import ./samples { sample_level }
+import ./samples { each_sample, sample_level }
 import ./space { Cube, Side }
 
 test "the check on a generated level refuses a text that's any other level, or none" {
@@ -101,6 +101,7 @@ fn square_under(point: model.Point) -> Tile {
 
 fn letter_over(level: Level, block: model.Block, tile: Tile) -> Str {
   if not block.cubes.any(cube => square_under(cube) == tile) {
+    if level.floor.is_fixed(tile) { return "+" }
     return if tile == level.goal { "G" } else if level.floor.has(tile) { "#" } else { "." }
   }
 
@@ -122,7 +123,7 @@ test "each picture shows the model's piece, in one frame that holds it and the f
   seed: Int,
   given: List<Move>,
 ) {
-  level = sample_level(seed)
+  level = each_sample(seed)
   var blocks: List<model.Block> = [model.start_of(level)]
   for at, move in given {
     if not model.stands(level.floor, blocks[at]) { break }
@@ -152,7 +153,7 @@ test "each picture shows the model's piece, in one frame that holds it and the f
 }
 
 test "with no solution, the map stars just the tiles where the model's mark lands" (seed: Int) {
-  level = sample_level(seed)
+  level = each_sample(seed)
   if model.fewest_moves(level) is not none { return }
   marks = model.distances(level).keys().map(block => block.mark)
   var printed = List<u8>()
@@ -160,9 +161,9 @@ test "with no solution, the map stars just the tiles where the model's mark land
   lines = (printed.utf8() else panic("it's text")).lines()
   expect lines[0].contains("can reach {marks.size.with_noun("position", "positions")}, ")
   for y, row in level.floor.rows {
-    for x, is_tile in row {
+    for x, square in row {
       is_starred = lines.get(y + 1)?.get(2 * x + 2) == '*'
-      expect is_starred == (is_tile and marks.has((2 * x + 1, 2 * y + 1, 0)))
+      expect is_starred == (square is not :gap and marks.has((2 * x + 1, 2 * y + 1, 0)))
     }
   }
 }

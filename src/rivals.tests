@@ -46,9 +46,9 @@ test "enforce keeps the tiles that the model does, or names the same rival" (
   }
 
   for y, row in level.floor.rows {
-    for x, is_tile in row {
+    for x, square in row {
       var tried = copy expected
-      tried.floor.set(Tile { x, y }, is_tile)
+      tried.floor.set(Tile { x, y }, square is not :gap)
       if model_rival(tried, moves) is none { expected = tried }
     }
   }

@@ -1,6 +1,6 @@
 // Small generated levels, for the tests of other modules.
 import random
-import ./floor { Floor }
+import ./floor { Floor, Square }
 import ./level { Level }
 import ./piece { Mark, Piece }
 import ./space { Cube, Move, Orientation, Pose, Side, Tile }
@@ -20,6 +20,10 @@ fn sample_piece(edit rng: random.Rng, most_cubes: Int) -> Piece {
   }
 }
 
+fn sample_square(edit rng: random.Rng, density: Int) -> Square {
+  if rng.below(100) < density { :plain } else { :gap }
+}
+
 // Returns a level whose piece stands at the start. Most often the goal is a tile that a random walk
 // put the mark on, since few others can be reached.
 pub fn sample_level(seed: Int, most_cubes: Int = 6) -> Level {
@@ -28,7 +32,7 @@ pub fn sample_level(seed: Int, most_cubes: Int = 6) -> Level {
     width = 3 + rng.below(5)
     height = 3 + rng.below(5)
     density = 70 + rng.below(31)
-    rows = List.filled_by(height, _ => List.filled_by(width, _ => rng.below(100) < density))
+    rows = List.filled_by(height, _ => List.filled_by(width, _ => sample_square(edit rng, density)))
     floor = Floor { rows }
     goal = rng.choice(floor.tiles()) else continue
     start = Pose {
@@ -49,3 +53,17 @@ pub fn sample_level(seed: Int, most_cubes: Int = 6) -> Level {
     return level
   }
 }
+
+// Returns the same seed's level with some of its tiles fixed, which may be few or nearly all.
+pub fn fixed_sample(seed: Int) -> Level {
+  var level = sample_level(seed), rng = random.new(seed +% 1)
+  percent = [5, 10, 20, 40, 90][rng.below(5)]
+  for tile in level.floor.tiles() {
+    if tile != level.goal and rng.below(100) < percent { level.floor.rows[tile.y][tile.x] = :fixed }
+  }
+
+  level
+}
+
+// Runs the test twice: without fixed tiles, and with them.
+pub fn each_sample(seed: Int) -> Level { each(sample_level(seed), fixed_sample(seed)) }
