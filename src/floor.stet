@@ -20,6 +20,10 @@ pub fn Floor.is_fixed(self, tile: Tile) -> Bool {
   @has(tile) and @rows[tile.y][tile.x] is :fixed
 }
 
+pub spec fn Floor.has_same_fixed(self, other: Floor) -> Bool {
+  every tile: Tile { @is_fixed(tile) == other.is_fixed(tile) }
+}
+
 // Lays or removes a plain tile, on a square that's in one of the rows.
 pub fn Floor.set(edit self, tile: Tile, is_there: Bool) {
   claim every other: Tile {

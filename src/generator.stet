@@ -1,4 +1,4 @@
-// Makes a level harder by removing tiles.
+// Makes a level harder by removing tiles, though never the goal or a fixed one.
 //
 // Each round removes all the tiles that it can, in a random order, which forces a longer route. It
 // then puts back all that open no shortcut. Those make the side turnings, and give the next round
@@ -120,25 +120,29 @@ fn block_in_turn(original: Puzzle, settings: Settings) -> Puzzle? {
 }
 
 fn spare_tiles(level: Level) -> List<Tile> {
-  level.floor.tiles().filter(tile => tile != level.goal)
+  level.floor.tiles().filter(tile => tile != level.goal and not level.floor.is_fixed(tile))
 }
 
-// It's the same level with some tiles gone, though not the goal, and the piece still stands at
-// first.
+// It's a tile that's drawn as #.
+spec fn is_spare(level: Level, tile: Tile) -> Bool {
+  level.floor.has(tile) and tile != level.goal and not level.floor.is_fixed(tile)
+}
+
+// It's the same level with some tiles gone, though not the goal. The same tiles are fixed, and the
+// piece still stands at first.
 pub spec fn is_cut_from(level: Level, original: Level) -> Bool {
   level == Level { ..original, floor: level.floor }
     and (every tile: Tile {
       if level.floor.has(tile) { original.floor.has(tile) }
     })
     and level.floor.has(level.goal) == original.floor.has(level.goal)
+    and level.floor.has_same_fixed(original.floor)
     and level.stands(level.start)
 }
 
 pub spec fn no_one_tile_hardens(level: Level, max_moves: Int?) -> Bool {
   every tile: Tile {
-    if level.floor.has(tile) and tile != level.goal {
-      not is_harder(level.without(tile), level, max_moves)
-    }
+    if is_spare(level, tile) { not is_harder(level.without(tile), level, max_moves) }
   }
 }
 
@@ -158,7 +162,7 @@ spec fn is_draft(puzzle: Puzzle, original: Level, settings: Settings) -> Bool {
 }
 
 spec fn are_spare(tiles: [Tile], original: Level) -> Bool {
-  every tile in tiles { original.floor.has(tile) and tile != original.goal }
+  every tile in tiles { is_spare(original, tile) }
 }
 
 // Lays or removes a tile, if the level then has a solution that's no shorter, and not too long.

@@ -2,7 +2,7 @@ import ./floor { Floor, Square }
 import ./level_file { LevelFile }
 import ./maze
 import ./model
-import ./samples { sample_level }
+import ./samples { each_sample, sample_level }
 import ./space { Orientation, Pose }
 
 fn hardened(level: Level, settings: Settings) -> Puzzle? {
@@ -13,6 +13,11 @@ fn open_floor() -> Level {
   level_file.parse("piece\n#E\n#.\nfloor\n{"#######\n".repeat(5)}######G\nstart 0 0").level
 }
 
+// Returns the tiles that are drawn as #.
+fn plain_tiles(level: Level) -> List<Tile> {
+  level.floor.tiles().filter(at => at != level.goal and level.floor.rows[at.y][at.x] is :plain)
+}
+
 type Limit = Int where 1 <= it <= 30
 
 test "a generated level, read back from its text, is harder and its solution is a shortest one" (
@@ -20,7 +25,7 @@ test "a generated level, read back from its text, is harder and its solution is 
   seed: Int,
   max_moves: Limit?,
 ) {
-  original = sample_level(sample)
+  original = each_sample(sample)
   puzzle = hardened(original, Settings { seed, rounds: 2, max_moves }) else return
   file = level_file.parse(LevelFile { level: puzzle.level, solution: puzzle.solution }.text())
   solution = file.solution else panic("it was written")
@@ -32,7 +37,7 @@ test "a generated level, read back from its text, is harder and its solution is 
 }
 
 test "every tile that's removed closes a shortcut" (sample: Int, seed: Int) {
-  original = sample_level(sample)
+  original = each_sample(sample)
   puzzle = hardened(original, Settings { seed, rounds: each(1, 2), max_moves: none }) else return
   for tile in original.floor.tiles().filter(tile => not puzzle.level.floor.has(tile)) {
     var mended = copy puzzle.level
@@ -89,10 +94,10 @@ test "it gives up only if the model finds no one tile that would make the level 
   seed: Int,
   max_moves: Limit?,
 ) {
-  original = sample_level(sample)
+  original = each_sample(sample)
   before = model.fewest_moves(original) else return
   if hardened(original, Settings { seed, rounds: 1, max_moves }) is not none { return }
-  for tile in original.floor.tiles().filter(tile => tile != original.goal) {
+  for tile in plain_tiles(original) {
     level = original.without(tile)
     if not model.stands(level.floor, model.start_of(level)) { continue }
     after = model.fewest_moves(level) else continue
@@ -126,7 +131,7 @@ test "a unique level is harder, has one shortest solution in the model, and need
   seed: Int,
   slack: Slack?,
 ) {
-  original = sample_level(sample)
+  original = each_sample(sample)
   before = model.shortest_solutions(original)
   length = before.first()?.size else return
   max_moves = slack.map(more => length + more)
@@ -147,12 +152,12 @@ test "it finds no unique level only if the model finds no one tile that would ma
   seed: Int,
   slack: Slack?,
 ) {
-  original = sample_level(sample)
+  original = each_sample(sample)
   before = model.shortest_solutions(original)
   length = before.first()?.size else return
   max_moves = slack.map(more => length + more)
   if made_unique(original, Settings { seed, rounds: each(0, 1), max_moves }) is not none { return }
-  for tile in original.floor.tiles().filter(tile => tile != original.goal) {
+  for tile in plain_tiles(original) {
     level = original.without(tile)
     if not model.stands(level.floor, model.start_of(level)) { continue }
     expect not is_answer(model.shortest_solutions(level), before, max_moves)
@@ -172,6 +177,15 @@ test "a unique long way around is found, even if one of two has to be closed" {
   island = "#...#####\n{"#...#...#\n".repeat(3)}#...#####\n"
   floor = "####G\n#...#####\n{"#.......#\n".repeat(30)}{island}{"#...#\n".repeat(3)}#####\n"
   expect unique_length_on(floor, seed) == 92
+}
+
+test "a short way is blocked at its one plain tile, and not at all if it has none" {
+  seed = each(1..=5)
+  one_plain = ring(41).replace("####G", "++#+G")
+  expect length_on(one_plain, "0 0", seed) == 84 and unique_length_on(one_plain, seed) == 84
+
+  none_plain = ring(41).replace("####G", "#+++G")
+  expect length_on(none_plain, "0 0", seed) is none and unique_length_on(none_plain, seed) is none
 }
 
 // Returns an open floor of 10 by 8, with a piece of 4 to 6 cubes and a goal that it can reach.

@@ -1,7 +1,7 @@
 // These tests run the real main on a simulated machine.
 import server/scenarios { CommandResult, run_command, start_command }
 import ./model
-import ./samples { fixed_sample, sample_level }
+import ./samples { each_sample, fixed_sample, sample_level }
 
 // An L of three cubes, with the mark on the end of one arm.
 const ell = "piece\n#E\n#.\n\nfloor\n##G#\n####\n\nstart 0 0\n"
@@ -266,27 +266,41 @@ test "what generate prints is a level that replays, and that solve agrees with" 
   })
 }
 
+// Expects the two files to differ only where a # of the floor has become a gap.
+fn count_removed(given: Str, drawn: Str) -> Int {
+  expect drawn.size == given.size
+  changed = List.filled_by(given.size, at => at).filter(at => drawn[at] != given[at])
+  floor_begins = given.find_bytes("floor") else panic("it has a floor")
+  expect changed.all(at => at > floor_begins and given[at] == '#' and drawn[at] == '.')
+  changed.size
+}
+
+// Expects a printed level to be the given file with only # tiles removed, as many as it says.
+fn expect_cut_from(given: Str, printed: Str) {
+  (comment, some(rest)) = printed.cut('\n') else panic("it begins with a comment")
+  (drawn, _) = rest.cut_text("solution")
+  expect comment.lower_ascii()
+    .contains("removed {count_removed(given, drawn).with_noun("tile", "tiles")}. ")
+}
+
 test "generate prints the given file, with only tiles removed and a solution added" (
   sample: Int,
   seed: Int,
 ) {
-  given = LevelFile { level: sample_level(sample), solution: none }.text()
+  given = LevelFile { level: each_sample(sample), solution: none }.text()
   level = level_file.parse(given).level
   printed = generate(level, GenerateOptions { seed, rounds: 2, max_moves: none }) catch _ { return }
 
   (comment, some(rest)) = printed.cut('\n') else panic("it begins with a comment")
   (drawn, some(letters)) = rest.cut_text("solution ") else panic("it ends with a solution")
-  expect drawn.size == given.size
-  changed = List.filled_by(given.size, at => at).filter(at => drawn[at] != given[at])
-  floor_begins = given.find_bytes("floor") else panic("it has a floor")
-  expect changed.all(at => at > floor_begins and given[at] == '#' and drawn[at] == '.')
+  removed = count_removed(given, drawn)
 
   harder = level_file.parse(printed).level
   moves = level_file.parse_moves(letters) else panic("they're moves")
   before = model.fewest_moves(level) else panic("it has a solution")
   expect model.wins(harder, moves) and model.fewest_moves(harder) == moves.size
   expect comment
-    == "// Seed {seed} removed {changed.size.with_noun("tile", "tiles")}. "
+    == "// Seed {seed} removed {removed.with_noun("tile", "tiles")}. "
       + "The shortest solution has {moves.size} moves, up from {before}."
 }
 
@@ -412,6 +426,38 @@ test "generate --unique prints no level if it has none that's harder" with scena
     expect run_command("generate - --unique", input: unsolvable)
       == run_command("generate -", input: unsolvable)
   })
+}
+
+test "generate keeps the fixed tiles, with or without --unique" with scenarios {
+  with_tool(() => {
+    given = level_text("#E\n#.", ["##+#", "G###", "####", "####"])
+    expect run_command("generate - --max-moves 8", input: given) == CommandResult {
+      stdout: "// Seed 1 removed 1 tile. The shortest solution has 8 moves, up from 4.\n"
+        + level_text("#E\n#.", ["##+#", "G###", "####", "##.#"])
+        + "solution SENWSENW\n",
+    }
+
+    with_rivals = level_text("#U\n#.", [".####", "##+G#", "#####"])
+    expect run_command("generate - --unique --seed 4 --max-moves 13", input: with_rivals)
+      == CommandResult {
+        stdout: "// Seed 4 removed 1 tile. The only shortest solution has 13 moves.\n"
+          + level_text("#U\n#.", [".#.##", "##+G#", "#####"])
+          + "solution SENESWWNWSEEN\n",
+      }
+
+    all_fixed = level_text("#E\n#.", ["++++", "G+++", "++++", "++++"])
+    expect run_command("generate -", input: all_fixed)
+      == failed("found no harder level; this one takes 4 moves")
+    expect run_command("generate - --unique", input: all_fixed)
+      == failed("found no harder level with one shortest solution; this one takes 4 moves")
+  })
+}
+
+test "generate --unique prints the given file, with only # tiles removed" (sample: Int, seed: Int) {
+  given = LevelFile { level: each_sample(sample), solution: none }.text()
+  options = GenerateOptions { seed, rounds: 2, max_moves: none }
+  printed = generate_unique(level_file.parse(given).level, options) catch _ { return }
+  expect_cut_from(given, printed)
 }
 
 test "the help shows solutions, enforce and --unique" with scenarios {

@@ -47,9 +47,7 @@ pub spec fn is_harder_and_unique(
 
 pub spec fn no_one_tile_makes_unique(level: Level, max_moves: Int?) -> Bool {
   every tile: Tile {
-    if level.floor.has(tile) and tile != level.goal {
-      not is_unique_answer(level.without(tile), level, max_moves)
-    }
+    if is_spare(level, tile) { not is_unique_answer(level.without(tile), level, max_moves) }
   }
 }
 
@@ -150,6 +148,6 @@ spec fn is_finished(puzzle: Puzzle, original: Level, fewest: Int, settings: Sett
 
 spec fn has_every_spare(tiles: [Tile], original: Level) -> Bool {
   every tile: Tile {
-    if original.floor.has(tile) and tile != original.goal { tiles.has(tile) }
+    if is_spare(original, tile) { tiles.has(tile) }
   }
 }
