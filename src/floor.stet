@@ -20,6 +20,8 @@ pub fn Floor.is_fixed(self, tile: Tile) -> Bool {
   @has(tile) and @rows[tile.y][tile.x] is :fixed
 }
 
+pub fn Floor.has_fixed_tiles(self) -> Bool { @rows.any(row => row.has(:fixed)) }
+
 pub spec fn Floor.has_same_fixed(self, other: Floor) -> Bool {
   every tile: Tile { @is_fixed(tile) == other.is_fixed(tile) }
 }

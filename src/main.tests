@@ -391,6 +391,37 @@ test "enforce names a rival that the moves' own tiles allow" with scenarios {
   })
 }
 
+test "enforce keeps the fixed tiles, and removes another in their place" with scenarios {
+  with_tool(() => {
+    row = "##########"
+    given = tee_level([row, row, row, row, row, "#########+", "########++", "########+G"])
+    enforced = tee_level([row, row, row, row, row, "####.####+", "########++", "########+G"])
+    expect run_command("enforce - SEEESWSE", input: given) == CommandResult {
+      stdout: "// Removed 1 tile. The only shortest solution has 8 moves.\n"
+        + "{enforced}solution SEEESWSE\n",
+    }
+  })
+}
+
+test "enforce names a rival that the fixed tiles allow" with scenarios {
+  with_tool(() => {
+    level = level_text("D", ["#+++G", "#...#", "#...#", "#...#", "#####"])
+    allow = "the fixed tiles and the tiles that these moves use allow another solution"
+    expect run_command("enforce - SSSSEEEENNNN", input: level)
+      == failed("{allow}, of 4 moves: EEEE")
+    expect run_command("enforce - SSSSEEEENNNN", input: level.replace("+++", "+#+")).stdout
+      .contains("\nfloor\n#+.+G\n")
+  })
+}
+
+test "enforce prints the given file, with only # tiles removed" (seed: Int) {
+  given = LevelFile { level: each_sample(seed), solution: none }.text()
+  level = level_file.parse(given).level
+  moves = solver.shortest_solution(level) else return
+  printed = enforce(level, moves) catch _ { return }
+  expect_cut_from(given, printed)
+}
+
 test "generate --unique prints a level with one shortest solution" with scenarios {
   with_tool(() => {
     given = level_text("#E", ["####", "#.##", "G###", "###."])

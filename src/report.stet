@@ -234,8 +234,11 @@ pub fn not_enforced(level: Level, moves: [Move], refusal: Refusal) -> Text {
     :no_win => ending_sentence(level.replay(moves), moves)
     :rival(rival) if rival.is_empty() =>
       "the marked face starts on the goal, so the shortest solution has no moves"
-    :rival(rival) => "the tiles that these moves use allow another solution, "
-      + "of {move_count(rival.size)}: {level_file.moves_text(rival)}"
+    :rival(rival) => {
+      fixed = if level.floor.has_fixed_tiles() { "the fixed tiles and " } else { "" }
+      "{fixed}the tiles that these moves use allow another solution, "
+        + "of {move_count(rival.size)}: {level_file.moves_text(rival)}"
+    }
   }
 }
 

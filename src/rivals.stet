@@ -2,7 +2,8 @@
 // longer.
 //
 // Laying a tile never spoils a solution. So the moves can be enforced just if they have no rival on
-// their own tiles, and a tile that lets one in still does once more have been laid.
+// their own tiles and the fixed ones, and a tile that lets one in still does once more have been
+// laid.
 import ./level { Level }
 import ./solutions
 import ./solver
@@ -57,14 +58,16 @@ pub fn first_rival(level: Level, moves: [Move]) -> List<Move>? {
 // Why some moves can't be enforced.
 pub type Refusal = no_win | rival(List<Move>)
 
-// Keeps the tiles that the moves use, and then in reading order each other tile that it can.
+// Keeps the fixed tiles and those that the moves use, and then in reading order each other tile
+// that it can.
 pub fn enforce(level: Level, moves: [Move]) -> Level {
   claim (fails :no_win) == not level.is_solved_by(moves)
   claim if fails :rival(rival) {
     any bare: Level {
       bare.is_within(level)
         and (every tile: Tile {
-          bare.floor.has(tile) == is_used(level, moves, tile, moves.size)
+          bare.floor.has(tile)
+            == (level.floor.is_fixed(tile) or is_used(level, moves, tile, moves.size))
         })
         and is_first_rival(bare, moves, rival)
     }
@@ -74,7 +77,7 @@ pub fn enforce(level: Level, moves: [Move]) -> Level {
 
   if level.replay(moves) is not :home { fail Refusal.no_win }
   used = used_tiles(level, moves)
-  spare = level.floor.tiles().filter(tile => not used.has(tile))
+  spare = level.floor.tiles().filter(tile => not used.has(tile) and not level.floor.is_fixed(tile))
   var bare = level
   for at, tile in spare {
     invariant bare.is_within(level)
@@ -85,13 +88,17 @@ pub fn enforce(level: Level, moves: [Move]) -> Level {
     bare.floor.set(tile, false)
   }
 
-  prove every tile: Tile { bare.floor.has(tile) == used.has(tile) }
+  prove every tile: Tile {
+    bare.floor.has(tile) == (level.floor.is_fixed(tile) or used.has(tile))
+  }
+
   if first_rival(bare, moves) is some(rival) { fail Refusal.rival(rival) }
   refilled(bare, moves, spare)
 }
 
 pub spec fn is_enforced(level: Level, moves: [Move], original: Level) -> Bool {
   level.is_within(original)
+    and level.floor.has_same_fixed(original.floor)
     and is_only_shortest(level, moves)
     and needs_every_gap(level, moves, original)
     and every tile: Tile {

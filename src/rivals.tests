@@ -1,7 +1,7 @@
 import random
 import ./level_file
 import ./model
-import ./samples { sample_level }
+import ./samples { each_sample, fixed_sample, sample_level }
 
 // Wanders for a while, and then takes a shortest way home, so it may cross the goal on the way.
 fn winning_moves(level: Level, seed: Int) -> List<Move>? {
@@ -20,13 +20,20 @@ fn model_rival(level: Level, moves: [Move]) -> Text? {
   model.shortest_solutions(level).first_where(letters => letters != model.spelled(moves))
 }
 
-// Returns the level with just the tiles that bear the model's block during the moves.
+// Returns the level with just its fixed tiles, and those that bear the model's block on its way.
 fn model_bare(level: Level, moves: [Move]) -> Level {
   var bare = level
-  for tile in level.floor.tiles() { bare.floor.set(tile, false) }
+  for edit row in bare.floor.rows {
+    for edit square in row {
+      if square is :plain { square = :gap }
+    }
+  }
+
   for played in 0..=moves.size {
     block = model.block_after(level, moves[..played]) else panic("the moves win")
-    for tile in model.support(level.floor, block) { bare.floor.set(tile, true) }
+    for tile in model.support(level.floor, block) {
+      bare.floor.rows[tile.y][tile.x] = level.floor.rows[tile.y][tile.x]
+    }
   }
 
   bare
@@ -36,7 +43,7 @@ test "enforce keeps the tiles that the model does, or names the same rival" (
   sample: Int,
   seed: Int,
 ) {
-  level = sample_level(sample)
+  level = each_sample(sample)
   moves = winning_moves(level, seed) else return
   var expected = model_bare(level, moves)
   if model_rival(expected, moves) is some(letters) {
@@ -48,7 +55,7 @@ test "enforce keeps the tiles that the model does, or names the same rival" (
   for y, row in level.floor.rows {
     for x, square in row {
       var tried = copy expected
-      tried.floor.set(Tile { x, y }, square is not :gap)
+      tried.floor.rows[y][x] = square
       if model_rival(tried, moves) is none { expected = tried }
     }
   }
@@ -72,7 +79,23 @@ test "the samples have moves that are refused, and moves that need tiles removed
   expect refused >= 20 and cut >= 20
 }
 
+test "the samples have moves that fixed tiles rule out, and moves that they cost other tiles" {
+  var refused = 0, moved = 0
+  for seed in 0..200 {
+    moves = winning_moves(sample_level(seed), seed) else continue
+    plain = enforce(sample_level(seed), moves) catch _ { continue }
+    fixed = enforce(fixed_sample(seed), moves) catch _ {
+      refused += 1
+      continue
+    }
+
+    if fixed.floor.tiles() != plain.floor.tiles() { moved += 1 }
+  }
+
+  expect refused >= 3 and moved >= 3
+}
+
 test "moves that don't win in the model are refused" (sample: Int, moves: List<Move>) {
-  level = sample_level(sample)
+  level = each_sample(sample)
   if not model.wins(level, moves) { expect enforce(level, moves) fails :no_win }
 }
