@@ -32,6 +32,10 @@ pub fn Floor.set(edit self, tile: Tile, is_there: Bool) {
     @has(other) == if other == tile { is_there } else { (old self).has(other) }
   }
 
+  claim every other: Tile {
+    @is_fixed(other) == (other != tile and (old self).is_fixed(other))
+  }
+
   @rows[tile.y][tile.x] = if is_there { :plain } else { :gap }
 }
 

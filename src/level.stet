@@ -25,6 +25,10 @@ pub fn Level.with_tiles(self, tiles: [Tile]) -> Level {
     result.floor.has(tile) == (@floor.has(tile) or tiles.has(tile))
   }
 
+  claim every tile: Tile {
+    result.floor.is_fixed(tile) == (@floor.is_fixed(tile) and not tiles.has(tile))
+  }
+
   var level = self
   for tile in tiles { level.floor.set(tile, true) }
 
@@ -84,6 +88,16 @@ pub proof fn still_stands(fewer: Level, more: Level, pose: Pose) {
   claim more.stands(pose)
 
   prove every tile in fewer.support(pose) { more.support(pose).has(tile) }
+}
+
+// Which of its tiles are fixed makes no difference to how a floor bears the piece.
+pub proof fn fixed_tiles_bear_alike(level: Level, other: Level, pose: Pose) {
+  require level.is_within(other), other.is_within(level)
+  claim every tile: Tile {
+    level.support(pose).has(tile) == other.support(pose).has(tile)
+  }
+
+  claim level.stands(pose) == other.stands(pose)
 }
 
 pub fn Level.is_home(self, pose: Pose) -> Bool {

@@ -111,6 +111,12 @@ fn parse_piece(section: Section) -> Piece {
 
 fn parse_floor(section: Section) -> (Floor, Tile) {
   claim if succeeds { result.0.has(result.1) }
+  claim if succeeds {
+    every tile: Tile {
+      result.0.is_fixed(tile)
+        == (section.rows.get(tile.y) is some(row) and row.text.bytes.get(tile.x) == '+')
+    }
+  }
 
   var goals = List<Tile>()
   for y, row in section.rows {

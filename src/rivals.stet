@@ -80,7 +80,7 @@ pub fn enforce(level: Level, moves: [Move]) -> Level {
   spare = level.floor.tiles().filter(tile => not used.has(tile) and not level.floor.is_fixed(tile))
   var bare = level
   for at, tile in spare {
-    invariant bare.is_within(level)
+    invariant bare.is_within(level) and bare.floor.has_same_fixed(level.floor)
     invariant every other: Tile {
       bare.floor.has(other) == (level.floor.has(other) and not spare[..at].has(other))
     }
@@ -135,6 +135,8 @@ fn used_tiles(level: Level, moves: [Move]) -> Set<Tile> {
 // Lays each of the tiles in turn, unless it would let in a rival.
 pub fn refilled(bare: Level, moves: [Move], tiles: [Tile]) -> Level {
   proved require is_only_shortest(bare, moves)
+  proved require every tile in tiles { not bare.floor.is_fixed(tile) }
+  claim result.floor.has_same_fixed(bare.floor)
   claim is_only_shortest(result, moves) and bare.is_within(result)
   claim every tile: Tile {
     if result.floor.has(tile) { bare.floor.has(tile) or tiles.has(tile) }
