@@ -28,7 +28,9 @@ start 0 0
 - **piece** is drawn from above, with north at the top. `#` is a cube and `.` is empty. Layers go
   side by side, lowest first, with a space between them, as in levels/tower.txt. One cube is a letter
   that says which of its faces is marked: `N`, `S`, `E`, `W`, `U` (up) or `D` (down).
-- **floor** has `#` for a tile, `.` for a gap and one `G` for the goal.
+- **floor** has `#` for a tile, `.` for a gap and one `G` for the goal. `+` is a fixed tile, which
+  `generate` and `enforce` never remove. There may be any number, anywhere. In play it's an ordinary
+  tile, and maps, pictures and printed levels show it as `+` wherever they would show `#`.
 - **start** is the column and row, from 0, of the north-west corner of the piece's bounding box.
 - **solution**, such as `solution SENESWNE`, is optional.
 
@@ -85,7 +87,7 @@ positions  depth  way in (the last move is the wrong turn)
         6      4  SENESWWWNENE
 ```
 
-`generate` removes tiles to lengthen the shortest solution, and prints the new level with that
+`generate` removes `#` tiles to lengthen the shortest solution, and prints the new level with that
 solution. `--seed` picks another level, `--max-moves` caps the difficulty, and `--rounds` (10 by
 default) sets how long it tries.
 
@@ -122,9 +124,10 @@ $ out/oddblock generate levels/tower.txt --unique --max-moves 20 | head -n 1
 ```
 
 `enforce` removes tiles so that your moves become the only shortest solution, even if there are
-shorter ones now. Without moves, it takes the level's own solution. It keeps the tiles that bear the
-piece on your way, and then in reading order each other tile that it can, and prints the level as
-`generate` does. If your moves' own tiles allow a rival that's no longer, it names that instead.
+shorter ones now. Without moves, it takes the level's own solution. It keeps the fixed tiles and those
+that bear the piece on your way, and then in reading order each other tile that it can, and prints
+the level as `generate` does. If the fixed tiles and your moves' own allow a rival that's no longer,
+it names that instead.
 
 ```console
 $ out/oddblock enforce levels/tower.txt SEEESWSE | head -n 1
@@ -148,7 +151,7 @@ These hold for every level, in any run that finishes. A number that overflowed w
 - The piece has the cubes and the mark that were read from its drawing, each cube once, all shifted
   alike. It starts as drawn, standing, and the goal is a tile.
 - After a move, the piece stays up exactly when its center of mass is strictly inside the hull of the
-  tiles under its lowest cubes.
+  tiles under its lowest cubes. A fixed tile bears it exactly as any other does.
 - A roll turns every cube, and the marked face, exactly a quarter turn about an edge of the bounding
   box, and the opposite roll undoes it. The piece is never bent or mirrored.
 - A replay succeeds exactly when no move falls and the marked face ends up on the goal. If one
@@ -163,7 +166,9 @@ These hold for every level, in any run that finishes. A number that overflowed w
   when it never does.
 - A generated level is the original with only tiles removed. It keeps its goal, its piece stands at
   the start, and its solution replays, is a shortest one and is within `--max-moves`.
-- When `generate` says that it found no harder level, removing any one tile won't make one that's
+- A level from `generate`, `generate --unique` or `enforce` has every fixed tile of the original, in
+  the same place and still fixed, and no other tile is fixed.
+- When `generate` says that it found no harder level, removing any one `#` tile won't make one that's
   within `--max-moves`. Removing several still might. The same goes for `--unique`.
 - A level from `enforce` or `generate --unique` is the original with only tiles removed. Its solution
   replays, and no other moves win in as few. Each removed tile allows a rival along with tiles that
@@ -171,8 +176,8 @@ These hold for every level, in any run that finishes. A number that overflowed w
 - A level from `generate --unique` has a longer solution than the original, or one as long where the
   original had several.
 - A level from `enforce` has your moves as its solution, and every tile that bears the piece on their
-  way. It refuses only moves that don't win, or that have a rival on their own tiles. The rival that
-  it names is the shortest, and then the first in alphabetical order.
+  way. It refuses only moves that don't win, or that have a rival on their own tiles and the fixed
+  ones. The rival that it names is the shortest, and then the first in alphabetical order.
 
 The proofs start from the cubes and tiles that the reader found in the file, and stop at the values
 that are printed. Only the claims on a generated or enforced level are about the printed text. They
@@ -206,5 +211,7 @@ the count, the list, `enforce` and `generate --unique` are compared with it too.
 - That on an open floor of 10 by 8 with `--max-moves 20`, `--unique` succeeds about as often as plain
   `generate`, with solutions about as long. With no limit, they tend to be shorter.
 - That `enforce` decides the tiles in reading order.
+- That `solve`, `solutions`, `replay` and `dead-ends` print the same for `+` as for `#`, apart from
+  that letter, and where their maps and pictures show it.
 - How many solutions `solutions` lists, and how many more it says there are.
 - The rest of reading and writing level files, the messages and the exit codes.
