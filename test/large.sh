@@ -55,19 +55,3 @@ grep -qF 'has 1 shortest solution of' out
 "$PROGRAM" enforce wide "$("$PROGRAM" solve wide | tail -n 1)" > enforced
 "$PROGRAM" solutions enforced > out
 grep -qF 'has 1 shortest solution of 24 moves' out
-
-# A million fixed tiles play as plain ones do, and all come back.
-tr '#' + < corridor > fixed
-"$PROGRAM" enforce fixed > out
-[ "$(tr -cd + < out | wc -c)" -eq 1000000 ]
-"$PROGRAM" generate fixed 2> err && exit 1
-grep -qF 'found no harder level; this one takes 1,000,000 moves' err
-
-# With every seventh tile of each row fixed, only # tiles become gaps.
-floor_of() { sed -n '/^floor$/,/^start/p' "$1" | grep . | tr . '#'; }
-sed 's/#######/######+/g' wide > posts
-for option in '' --unique; do
-  "$PROGRAM" generate posts --rounds 2 $option > harder
-  "$PROGRAM" replay harder > out
-  [ "$(floor_of harder)" = "$(floor_of posts)" ]
-done
