@@ -146,52 +146,57 @@ takes about 2 s for 50 by 50, and up to 20 s for 100 by 100.
 
 ## What's proved
 
-These hold for every level, in any run that finishes. A number that overflowed would stop the program.
+These hold for every level, in any run that finishes. A number that overflowed would stop the program,
+and so would a failure of one of the checks in the next section.
 
 - The piece has the cubes and the mark that were read from its drawing, each cube once, all shifted
   alike. It starts as drawn, standing, and the goal is a tile.
 - After a move, the piece stays up exactly when its center of mass is strictly inside the hull of the
-  tiles under its lowest cubes. A fixed tile bears it exactly as any other does.
+  tiles under its lowest cubes. A fixed tile bears it exactly as any other does, and laying more
+  tiles never makes it fall.
 - A roll turns every cube, and the marked face, exactly a quarter turn about an edge of the bounding
   box, and the opposite roll undoes it. The piece is never bent or mirrored.
 - A replay succeeds exactly when no move falls and the marked face ends up on the goal. If one
   falls, it names the first that does.
 - The solver's solution replays, none is shorter, and its letters read back as the same moves.
 - When `solve`, `solutions`, `dead-ends` or `generate` says that there's no solution, there is none.
-- The count of shortest solutions is exact. The solution at each place in the list is the one that has
-  that place in alphabetical order, so each is a shortest one and none comes twice.
-- The positions that `dead-ends` works from are just those that play can reach, with just the moves
-  that don't fall. Two count as one only if they look alike, and then they also play alike.
-- Given the dead ends, a tile gets `x` exactly when it bears the piece only in those, and `-` exactly
-  when it never does.
-- A generated level is the original with only tiles removed. It keeps its goal, its piece stands at
-  the start, and its solution replays, is a shortest one and is within `--max-moves`.
-- A level from `generate`, `generate --unique` or `enforce` has every fixed tile of the original, in
-  the same place and still fixed, and no other tile is fixed.
-- When `generate` says that it found no harder level, removing any one `#` tile won't make one that's
-  within `--max-moves`. Removing several still might. The same goes for `--unique`.
-- A level from `enforce` or `generate --unique` is the original with only tiles removed. Its solution
-  replays, and no other moves win in as few. Each removed tile allows a rival along with tiles that
-  were kept, and laying more tiles never makes the piece fall.
+- The count of shortest solutions is exact. Each one listed is a shortest solution, and they come in
+  alphabetical order, with none skipped or repeated.
+- `dead-ends` considers every position that play can reach, every move that doesn't fall, and no
+  others. Play stops once the mark is on the goal. Positions that look alike count as one, and they
+  play alike.
+- On the map of dead ends, a tile gets `x` exactly when it bears the piece only in dead ends, and `-`
+  exactly when it never bears it in play.
+- A level from `generate`, `generate --unique` or `enforce` is the original with only tiles removed.
+  It keeps its goal and every fixed tile, and no other tile becomes fixed. Its solution replays and
+  is a shortest one. A generated level's solution is within `--max-moves`.
+- With `enforce` or `--unique`, there's no *rival*: no other moves win in as few. Each removed tile
+  had to go, since there's a rival on that tile and some of those that were kept.
 - A level from `generate --unique` has a longer solution than the original, or one as long where the
   original had several.
-- A level from `enforce` has your moves as its solution, and every tile that bears the piece on their
-  way. It refuses only moves that don't win, or that have a rival on their own tiles and the fixed
-  ones. The rival that it names is the shortest, and then the first in alphabetical order.
+- When `generate` says that it found no harder level, removing any one `#` tile won't make one that's
+  within `--max-moves`. The same goes for `--unique`. Removing several still might, and with many
+  fixed tiles such a level is easy to miss. Try another seed, more rounds or a lower `--max-moves`.
+- A level from `enforce` has your moves as its solution, and keeps every tile that bears the piece on
+  their way, even one that the piece could do without.
+- `enforce` refuses only moves that don't win, or that have a rival on the tiles that it must keep:
+  the moves' own and the fixed ones. It names the shortest such rival, and of those the first in
+  alphabetical order.
 
-The proofs start from the cubes and tiles that the reader found in the file, and stop at the values
-that are printed. Only the claims on a generated or enforced level are about the printed text. They
-take as given which way each direction points, and which letter stands for it.
+The proofs begin after the level and the command line have been read, and end before the answer is
+put into words and pictures. They do cover a printed level, as this program would read it back, but
+not the numbers in the comment on its first line. They take as given which way each direction points,
+and which letter stands for it.
 
 ## What's checked on every run
 
 It's proved that these checks aren't skipped, and that passing them means what's said here. That they
 pass is only tested.
 
-- A level that's generated without `--unique` is harder than the original. With it, the piece still
-  stands at the start.
+- A level that's generated without `--unique` is harder than the original.
+- In a level from `--unique` or `enforce`, the piece still stands at the start, and the solution
+  still wins on each floor that was tried along the way.
 - A generated or enforced level's text reads back as that very level and solution.
-- Moves still win on each floor that's searched for their rivals.
 - No position in a dead end is on a route to the goal that passes no position twice, and every other
   position is on one.
 
@@ -214,4 +219,5 @@ the count, the list, `enforce` and `generate --unique` are compared with it too.
 - That `solve`, `solutions`, `replay` and `dead-ends` print the same for `+` as for `#`, apart from
   that letter, and where their maps and pictures show it.
 - How many solutions `solutions` lists, and how many more it says there are.
-- The rest of reading and writing level files, the messages and the exit codes.
+- The rest of reading and writing level files, the comment on a printed level, the command line, the
+  messages and the exit codes.
