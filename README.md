@@ -195,7 +195,7 @@ pass is only tested.
 
 - A level that's generated without `--unique` is harder than the original.
 - In a level from `--unique` or `enforce`, the piece still stands at the start, and the solution
-  still wins on each floor that was tried along the way.
+  still wins once its spare tiles have been removed or put back.
 - A generated or enforced level's text reads back as that very level and solution.
 - No position in a dead end is on a route to the goal that passes no position twice, and every other
   position is on one.
