@@ -69,3 +69,71 @@ README.md or NOTES.md allows each of these, so none is counted as a bug.
 
 5. **Reports aren't capped.** A 40 KB corridor with 10,000 side passages makes `dead-ends` print
    100 MB, in under a second.
+
+## 2027-01-09, second review, at a13a509
+
+**No bug found.** This one looked where the first didn't.
+
+### What was tried
+
+- About 700 levels with pieces of 12 to 40 cubes, solid boxes and hollow frames, against a new model
+  in Python: the count of solutions, of positions and of dead ones, and the levels from `generate`,
+  `--unique` and `enforce`. Nothing differed.
+- 760 levels with no `+`, against builds from before each of the last two tickets. The output and the
+  exit codes were the same, as both tickets ask.
+- The target for `--unique` on an open 10 by 8 floor with `--max-moves 20`. It succeeded on 1,135 of
+  the 1,136 levels where plain `generate` did, with solutions as long.
+- About 1,700 small cases where `generate` gave up, against a search over sets of removed tiles, and
+  800 levels fed back into it ten times over.
+- Every example in README.md, each command's help, odd forms of options and file names, a FIFO,
+  closed and non-blocking streams, Unicode spaces, tabs and bare CRs, a list of a million solutions,
+  and `dead-ends` on 12 million positions (29 s, 2 GB).
+
+### For the owner to decide
+
+SPEC.md, README.md and NOTES.md rule out none of these, so none is counted as a bug.
+
+1. **More rounds can give an easier level,** though the help says "more rounds find longer
+   solutions". Here `generate --rounds 1` gives 19 moves, `--rounds 2` gives 9, and 10, 100 and
+   10,000 rounds give 11. Among 1, 3, 10 and 100 rounds, some larger number did worse on 54 of 833
+   small levels. Should more rounds never do worse, or should the help say "usually"?
+
+   ```text
+   piece
+   N
+
+   floor
+   ####
+   ####
+   ####
+   ##G#
+
+   start 2 2
+   ```
+
+2. **A space in place of `.` in an upper layer silently changes the piece.** In levels/tower.txt,
+   write the row `### .U.` as `###  U`. The `U` is still in its column, but it's read as on the end
+   of the bar, and `solve` says "There's no solution" where it found 8 moves. The same slip in the
+   lowest layer is refused, with "draw an empty square as .". Should layers have to line up?
+
+3. **`generate` can give up for most seeds even with no fixed tile.** Here it says "found no harder
+   level" for 84 of seeds 1 to 100, the default among them, and for 83 with `--unique`. Yet removing
+   2,1 and 3,1 takes it from 3 moves to 17, with one solution. With `--rounds 100`, 5 seeds fail.
+   It's rare: the search found 15 such misses in about 5,000 runs on small floors. This adds to the
+   first review's point 2.
+
+   ```text
+   piece
+   W## .##
+
+   floor
+   ####
+   ####
+   ####
+   G###
+
+   start 2 0
+   ```
+
+4. **A printed level loses the designer's comments,** such as a title or what a `+` stands for. The
+   first line of levels/tower.txt is gone after `generate`. Neither README.md nor NOTES.md says so.
