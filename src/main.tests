@@ -520,6 +520,27 @@ test "bad input is refused with exit code 2" with scenarios {
   })
 }
 
+test "layers that don't line up are refused, at the first line that's wrong" with scenarios {
+  with_tool(() => {
+    rule = "each row of the piece must show every layer, and every layer must be as wide as the "
+      + "first, with exactly one space between layers; draw an empty square as ."
+
+    floor = List.filled(7, "##########") + ["#########G"]
+    expect run_command("solve -", input: level_text("###  U\n.#. ...", floor))
+      == refused("-:2: {rule}")
+    expect run_command("solve -", input: level_text("### .U.\n.# ...", floor))
+      == refused("-:3: {rule}")
+    expect run_command("solve -", input: level_text("##   #U", floor)) == refused("-:2: {rule}")
+  })
+}
+
+test "a piece of one layer may have short rows" with scenarios {
+  with_tool(() => {
+    expect run_command("solutions -", input: level_text("#E\n#", ["##.##", "####G", "#####"]))
+      == CommandResult { stdout: "The level has 1 shortest solution of 8 moves:\nSENESWNE\n" }
+  })
+}
+
 test "a byte-order mark is skipped" with scenarios {
   with_tool(() => {
     expect run_command("solve -", input: "\u{feff}{ell}") == run_command("solve ell")
