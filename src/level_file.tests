@@ -154,6 +154,32 @@ test "each mistake is named, with its line" {
   expect mistake_with("EN", "EX") == "10: moves are written with the letters N, S, E and W"
 }
 
+test "spaces typed in place of . never give another piece" (seed: Int) {
+  piece = sample_level(seed, most_cubes: 9).piece
+  var rng = random.new(seed)
+  one_in = each(1, 2, 4, 8)
+  var typed = ""
+  for letter in piece_text(piece).bytes {
+    typed.push(if letter == '.' and rng.below(one_in) == 0 { ' ' } else { letter })
+  }
+
+  file = parse("piece\n{typed}floor\n{"#########\n".repeat(9)}G\nstart 0 0") catch _ { return }
+  expect Set.of(file.level.piece.cubes) == Set.of(piece.cubes)
+  expect file.level.piece.mark == piece.mark
+}
+
+// Ways to spoil a row that's drawn as `### ###`.
+const uneven_rows = ["###", "## ###", "### ##", "### ####", "###  ###", "###\t###", "### # #"]
+
+test "of a piece's uneven rows, the first is named, wherever it is" {
+  first = each(1..=3)
+  var rows = List.filled(4, "### ###")
+  rows[0] = "### ##U"
+  rows[3] = "### #"
+  rows[first] = each(uneven_rows)
+  expect mistake_with("## .U\n#. ..", rows.join("\n")).starts_with("{first + 2}: each row of the")
+}
+
 type RowLength = Int where 1 <= it <= 6
 
 test "on rows of any lengths, a start is refused just if the model falls" (
