@@ -24,6 +24,7 @@ None.
 10. Every fixed tile of mine is in the level that I get back, in the same place and still fixed, and
     no other tile has become fixed.
 11. A fixed tile bears the piece exactly as any other tile does.
+12. A space typed in place of `.` never gives me a different piece without an error.
 
 ## Other rules
 
@@ -40,6 +41,8 @@ None.
 - Reports aren't capped, so a long, thin level of 200 KB can print gigabytes.
 - A piece's cubes must be joined face to face. Empty rows, columns and layers around them are
   dropped, so `start` places the cubes' own bounding box.
+- A piece's first row says how many layers it has, and how wide they are. The line that's named is
+  the first that doesn't fit that. Spaces at the end of a line are dropped before it's measured.
 - A mark that could never touch the floor is refused, and so is a start where the piece falls.
 - A start may be negative, and the piece may hang over the floor's edge. Floor rows may differ in
   length, and all that's outside them is a gap.

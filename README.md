@@ -25,9 +25,11 @@ floor
 start 0 0
 ```
 
-- **piece** is drawn from above, with north at the top. `#` is a cube and `.` is empty. Layers go
-  side by side, lowest first, with a space between them, as in levels/tower.txt. One cube is a letter
-  that says which of its faces is marked: `N`, `S`, `E`, `W`, `U` (up) or `D` (down).
+- **piece** is drawn from above, with north at the top. `#` is a cube and `.` is empty. One cube is
+  a letter that says which of its faces is marked: `N`, `S`, `E`, `W`, `U` (up) or `D` (down). Layers
+  go side by side, lowest first, as in levels/tower.txt. Where there are several, every layer of every
+  row must be as wide as the first, with exactly one space between layers, so draw an empty square
+  as `.` and never as a space. A piece of one layer may have short rows.
 - **floor** has `#` for a tile, `.` for a gap and one `G` for the goal. `+` is a fixed tile, which
   `generate` and `enforce` never remove. There may be any number, anywhere. In play it's an ordinary
   tile, and maps, pictures and printed levels show it as `+` wherever they would show `#`.

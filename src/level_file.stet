@@ -88,12 +88,8 @@ table mark_letter(side: Side) -> u8 {
 fn parse_piece(section: Section) -> Piece {
   var cubes = Set<Cube>(), marks = List<Mark>()
   for y, row in section.rows {
-    layers = row.text.words().list()
-    if layers.size != section.rows[0].text.words().count() {
-      fail row.mistake("each row of the piece must show every layer")
-    }
-
-    for z, layer in layers {
+    if not lines_up(row.text, section.rows[0].text) { fail row.mistake(uneven_layers) }
+    for z, layer in row.text.words().list() {
       for x, letter in layer.bytes {
         if letter == '.' { continue }
         cubes.add(Cube { x, y, z })
@@ -107,6 +103,19 @@ fn parse_piece(section: Section) -> Piece {
 
   [mark] = marks else fail section.heading.mistake("the piece needs exactly one marked cube")
   Piece(cubes, mark) catch flaw { fail section.heading.mistake(flaw.message) }
+}
+
+const uneven_layers = "each row of the piece must show every layer, and every layer must be as "
+  + "wide as the first, with exactly one space between layers; draw an empty square as ."
+
+// If layers could differ in width, a space that's typed for a . would silently move cubes.
+fn lines_up(row: Str, first_row: Str) -> Bool {
+  layers = row.words().list()
+  first_layers = first_row.words().list()
+  if layers.size != first_layers.size { return false }
+  if layers.size == 1 { return true }
+  layers.join(" ") == row
+    and layers.all(layer => layer.char_count() == first_layers[0].char_count())
 }
 
 fn parse_floor(section: Section) -> (Floor, Tile) {

@@ -138,7 +138,7 @@ test "each mistake is named, with its line" {
   expect mistake_with("floor", "floor ##") == "5: draw the floor on the lines below this one"
   expect mistake_with("###\n", "###\n\n") == "8: expected piece, floor, start or solution"
   expect mistake_with("###", " ##") == "6: a line can't be indented; draw an empty square as ."
-  expect mistake_with("#. ..", "#.") == "3: each row of the piece must show every layer"
+  expect mistake_with("#. ..", "#.") == "3: {uneven_layers}"
   expect mistake_with("U", "é") == "2: draw the piece with #, . and one of N, S, E, W, U and D"
   expect mistake_with("#. ..", "+. ..")
     == "3: draw the piece with #, . and one of N, S, E, W, U and D"
@@ -177,7 +177,7 @@ test "of a piece's uneven rows, the first is named, wherever it is" {
   rows[0] = "### ##U"
   rows[3] = "### #"
   rows[first] = each(uneven_rows)
-  expect mistake_with("## .U\n#. ..", rows.join("\n")).starts_with("{first + 2}: each row of the")
+  expect mistake_with("## .U\n#. ..", rows.join("\n")) == "{first + 2}: {uneven_layers}"
 }
 
 type RowLength = Int where 1 <= it <= 6
