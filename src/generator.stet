@@ -63,11 +63,11 @@ fn after_rounds(
   for _ in 0..settings.rounds {
     invariant is_draft(puzzle, original, settings) and are_spare(tiles, original)
 
-    for is_there in [false, true] {
-      rng.shuffle(edit tiles)
-      for tile in tiles { puzzle.try_square(tile, is_there, settings) }
-    }
+    rng.shuffle(edit tiles)
+    for tile in tiles { puzzle.try_removing(tile, settings.max_moves) }
 
+    rng.shuffle(edit tiles)
+    puzzle.put_back(tiles)
     if puzzle.solution.size == settings.max_moves { break }
   }
 
@@ -88,7 +88,7 @@ fn block_with_one_tile(original: Puzzle, settings: Settings) -> Puzzle? {
     }
 
     var tried = copy original
-    tried.try_square(tile, false, settings)
+    tried.try_removing(tile, settings.max_moves)
     if tried.solution.size > original.solution.size { return tried }
   }
 
@@ -108,7 +108,7 @@ fn block_in_turn(original: Puzzle, settings: Settings) -> Puzzle? {
     var is_rerouted = false
     for tile in tiles {
       var tried = copy puzzle
-      tried.try_square(tile, false, settings)
+      tried.try_removing(tile, settings.max_moves)
       if tried.solution.size > original.solution.size { return tried }
       if tried.solution == puzzle.solution { continue }
       puzzle = tried
@@ -165,21 +165,40 @@ spec fn are_spare(tiles: [Tile], original: Level) -> Bool {
   every tile in tiles { is_spare(original, tile) }
 }
 
-// Lays or removes a tile, if the level then has a solution that's no shorter, and not too long.
-fn Puzzle.try_square(edit self, tile: Tile, is_there: Bool, settings: Settings) {
-  if @level.floor.has(tile) == is_there { return }
-  var level = @level
-  level.floor.set(tile, is_there)
-  if not level.stands(level.start) { return }
-
-  // Removing a tile opens no shortcut, so a solution that survives it is still a shortest one.
-  if not is_there and level.replay(@solution) is :home {
-    @level = level
-    return
+// Removes a tile, if the level then has a solution that's not too long.
+fn Puzzle.try_removing(edit self, tile: Tile, max_moves: Int?) {
+  if not @level.floor.has(tile) { return }
+  @level.floor.set(tile, false)
+  if @level.stands(@level.start) {
+    // Removing a tile opens no shortcut, so a solution that survives it is still a shortest one.
+    if @level.replay(@solution) is :home { return }
+    if solver.shortest_within(@level, max_moves) is some(solution) {
+      @solution = solution
+      return
+    }
   }
 
-  solution = solver.shortest_solution(level) else return
-  if solution.size < @solution.size { return }
-  if settings.max_moves is some(limit) and solution.size > limit { return }
-  self = Puzzle { level, solution }
+  @level.floor.set(tile, true)
+}
+
+// Lays each of the tiles in turn, unless it would open a shortcut.
+fn Puzzle.put_back(edit self, tiles: [Tile]) {
+  gaps = tiles.filter(tile => not @level.floor.has(tile))
+
+  // Most tiles can be laid, so they're tried in batches, which grow for as long as they succeed.
+  var done = 0, batch_size = 1
+  while done < gaps.size {
+    batch = gaps[done..].first_items(batch_size)
+    level = @level.with_tiles(batch)
+    solution = solver.shortest_solution(level) else panic("laying tiles spoils no solution")
+    if solution.size >= @solution.size {
+      self = Puzzle { level, solution }
+      done += batch.size
+      batch_size = 2 * batch.size
+    } else if batch.size > 1 {
+      batch_size = batch.size / 2
+    } else {
+      done += 1
+    }
+  }
 }

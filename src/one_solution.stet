@@ -82,7 +82,7 @@ fn unique_rounds(
     for tile in tiles {
       invariant is_draft(tried, original, settings)
 
-      tried.try_square(tile, false, settings)
+      tried.try_removing(tile, settings.max_moves)
     }
 
     if not tried.counts(fewest) { continue }
@@ -116,7 +116,7 @@ fn unique_with_one_tile(original: Puzzle, fewest: Int, settings: Settings) -> Pu
     }
 
     var tried = copy original
-    tried.try_square(tile, false, settings)
+    tried.try_removing(tile, settings.max_moves)
     if tried.counts(fewest) { return tried }
   }
 

@@ -14,9 +14,30 @@ pub fn shortest_solution(level: Level) -> List<Move>? {
   claim if result is some(moves) { is_shortest(level, moves) }
   claim if result is none { level.has_no_solution() }
 
-  found = try search(level)
+  shortest_within(level, none)
+}
+
+// Looks no further from the start than the limit, however large the floor is.
+pub fn shortest_within(level: Level, max_moves: Int?) -> List<Move>? {
+  claim if result is some(moves) {
+    is_shortest(level, moves) and is_allowed(moves.size, max_moves)
+  }
+
+  claim if result is none { has_none_within(level, max_moves) }
+
+  found = try search(level, max_moves)
   proof no_shorter_solution(level, found.visits, found.visits[found.home].depth)
   route_to(level, found.visits, found.home)
+}
+
+pub spec fn is_allowed(count: Int, max_moves: Int?) -> Bool {
+  if max_moves is some(limit) { count <= limit }
+}
+
+pub spec fn has_none_within(level: Level, max_moves: Int?) -> Bool {
+  every moves: List<Move> {
+    if level.is_solved_by(moves) { not is_allowed(moves.size, max_moves) }
+  }
 }
 
 // Returns the poses by how many moves it takes to reach them, as far as a shortest solution goes.
@@ -24,7 +45,7 @@ pub fn layers(level: Level) -> List<List<Pose>>? {
   claim if result is some(found) { are_layers(level, found) }
   claim if result is none { level.has_no_solution() }
 
-  found = try search(level)
+  found = try search(level, none)
   var by_depth = List.filled(found.visits[found.home].depth + 1, List<Pose>())
   for pose, visit in found.visits {
     invariant every depth, layer in by_depth {
@@ -69,9 +90,12 @@ pub spec fn leads_into(level: Level, layer: [Pose], next: [Pose], left: Int) -> 
   }
 }
 
-fn search(level: Level) -> Search? {
-  claim if result is some(found) { has_arrived(level, found) }
-  claim if result is none { level.has_no_solution() }
+fn search(level: Level, max_moves: Int?) -> Search? {
+  claim if result is some(found) {
+    has_arrived(level, found) and is_allowed(found.visits[found.home].depth, max_moves)
+  }
+
+  claim if result is none { has_none_within(level, max_moves) }
 
   var visits = Map<Pose, Visit>()
   visits[level.start] = Visit { depth: 0, from: level.start, move: :north }
@@ -80,6 +104,11 @@ fn search(level: Level) -> Search? {
     invariant depth >= 0 and is_tree(level, visits) and is_layer(visits, layer, depth)
     invariant is_searched(level, visits, depth)
     invariant every _, visit in visits { visit.depth <= depth }
+
+    if max_moves is some(limit) and depth > limit {
+      proof no_shorter_solution(level, visits, depth)
+      return none
+    }
 
     if layer.first_where(pose => level.is_home(pose)) is some(home) {
       return Search { visits, home }

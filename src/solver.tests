@@ -21,3 +21,10 @@ test "the samples have long solutions, and levels with none" {
   expect lengths.count(length => length is none) >= 20
   expect lengths.count(length => length is some(moves) and moves >= 5) >= 20
 }
+
+test "within a limit, it finds the same solution, or none if that's too long" (seed: Int) {
+  level = sample_level(seed)
+  moves = shortest_solution(level) else return
+  expect shortest_within(level, moves.size) == moves
+  expect shortest_within(level, moves.size - 1) is none
+}
