@@ -164,6 +164,25 @@ test "it finds no unique level only if the model finds no one tile that would ma
   }
 }
 
+fn drawn_level(piece: Str, rows: [Str], start: Str) -> Level {
+  level_file.parse("piece\n{piece}\nfloor\n{rows.join("\n")}\nstart {start}").level
+}
+
+// Returns the length of the generated level's solution, or -1 if none was found.
+fn generated_length(level: Level, is_unique: Bool, settings: Settings) -> Int {
+  puzzle = if is_unique { made_unique(level, settings) } else { hardened(level, settings) }
+  puzzle?.solution.size else -1
+}
+
+test "a level that one round blocks on purpose is no easier after more" {
+  level = drawn_level("N", ["####", "####", "####", "##G#"], "2 2")
+  lengths = [1, 2, 10, 100].map(rounds => {
+    generated_length(level, false, Settings { seed: 1, rounds, max_moves: none })
+  })
+
+  expect lengths[0] > 0 and lengths.is_sorted()
+}
+
 fn unique_length_on(floor: Str, seed: Int) -> Int? {
   level = level_file.parse("piece\nD\nfloor\n{floor}start 0 0").level
   made_unique(level, Settings { seed, rounds: 10, max_moves: none })?.solution.size
