@@ -183,6 +183,22 @@ test "a level that one round blocks on purpose is no easier after more" {
   expect lengths[0] > 0 and lengths.is_sorted()
 }
 
+test "whatever the level and options, more rounds give no easier level, and don't lose one" (
+  sample: Int,
+  seed: Int,
+  slack: Slack?,
+) {
+  level = each_sample(sample)
+  length = solver.shortest_solution(level)?.size else return
+  max_moves = slack.map(more => length + more)
+  is_unique = each(false, true)
+  lengths = [1, 2, 3, 5].map(rounds => {
+    generated_length(level, is_unique, Settings { seed, rounds, max_moves })
+  })
+
+  expect lengths.is_sorted()
+}
+
 fn unique_length_on(floor: Str, seed: Int) -> Int? {
   level = level_file.parse("piece\nD\nfloor\n{floor}start 0 0").level
   made_unique(level, Settings { seed, rounds: 10, max_moves: none })?.solution.size
