@@ -25,6 +25,8 @@ None.
     no other tile has become fixed.
 11. A fixed tile bears the piece exactly as any other tile does.
 12. A space typed in place of `.` never gives me a different piece without an error.
+13. For the same level, seed and other options, more rounds never give me an easier level, or none
+    where I had one.
 
 ## Other rules
 

@@ -3,11 +3,7 @@
 // Each round removes all the tiles that it can, in a random order, which forces a longer route. It
 // then puts back all that open no shortcut. Those make the side turnings, and give the next round
 // room to find a still longer route.
-//
-// The longer a way around is, the likelier a round is to cut it before the short way. So if the
-// rounds find nothing, the short ways are blocked on purpose, and the rounds start again from
-// there.
-part one_solution
+part one_solution, search
 
 import random
 import ./level { Level }
@@ -17,11 +13,9 @@ import ./space { Move, Tile }
 
 pub data Puzzle { level: Level, solution: List<Move> }
 
-pub data Settings { seed: Int, rounds: Int, max_moves: Int? }
+pub data Settings { seed: Int, rounds: Rounds, max_moves: Int? }
 
-pub spec fn Settings.allow(self, moves: Int) -> Bool {
-  if @max_moves is some(limit) { moves <= limit }
-}
+pub type Rounds = Int where it >= 1
 
 // Returns none if it found nothing that's harder than the original.
 pub fn harden(original: Puzzle, settings: Settings) -> Puzzle? {
@@ -30,19 +24,14 @@ pub fn harden(original: Puzzle, settings: Settings) -> Puzzle? {
   claim if result is some(puzzle) {
     solver.is_shortest(puzzle.level, puzzle.solution)
       and original.solution.size < puzzle.solution.size
-      and settings.allow(puzzle.solution.size)
+      and solver.is_allowed(puzzle.solution.size, settings.max_moves)
       and is_cut_from(puzzle.level, original.level)
   }
 
   claim if result is none { no_one_tile_hardens(original.level, settings.max_moves) }
 
-  if settings.max_moves is some(limit) and limit <= original.solution.size { return none }
-  var rng = random.new(settings.seed)
-  var puzzle = after_rounds(original, original.level, settings, edit rng)
-  if puzzle.solution.size <= original.solution.size {
-    blocked = try (block_with_one_tile(original, settings) else block_in_turn(original, settings))
-    puzzle = after_rounds(blocked, original.level, settings, edit rng)
-  }
+  aim = Aim(original, is_unique: false, max_moves: settings.max_moves)
+  puzzle = try search(aim, settings.seed, settings.rounds)
 
   // This last search is what guarantees the solution, whatever the rounds did.
   solution = solver.shortest_solution(puzzle.level) else panic("every change kept a solution")
@@ -50,45 +39,21 @@ pub fn harden(original: Puzzle, settings: Settings) -> Puzzle? {
   Puzzle { level: puzzle.level, solution }
 }
 
-fn after_rounds(
-  draft: Puzzle,
-  original: Level,
-  settings: Settings,
-  edit rng: random.Rng,
-) -> Puzzle {
-  proved require is_draft(draft, original, settings)
-  claim is_draft(result, original, settings)
-
-  var puzzle = draft, tiles = spare_tiles(original)
-  for _ in 0..settings.rounds {
-    invariant is_draft(puzzle, original, settings) and are_spare(tiles, original)
-
-    rng.shuffle(edit tiles)
-    for tile in tiles { puzzle.try_removing(tile, settings.max_moves) }
-
-    rng.shuffle(edit tiles)
-    puzzle.put_back(tiles)
-    if puzzle.solution.size == settings.max_moves { break }
-  }
-
-  puzzle
-}
-
 // Looks for a tile that every shortest solution needs, and some longer one doesn't.
-fn block_with_one_tile(original: Puzzle, settings: Settings) -> Puzzle? {
+fn block_with_one_tile(original: Puzzle, max_moves: Int?) -> Puzzle? {
   proved require solver.is_shortest(original.level, original.solution)
-  proved require is_draft(original, original.level, settings)
-  claim if result is some(puzzle) { is_draft(puzzle, original.level, settings) }
-  claim if result is none { no_one_tile_hardens(original.level, settings.max_moves) }
+  proved require is_draft(original, original.level, max_moves)
+  claim if result is some(puzzle) { is_draft(puzzle, original.level, max_moves) }
+  claim if result is none { no_one_tile_hardens(original.level, max_moves) }
 
   tiles = spare_tiles(original.level)
   for at, tile in tiles {
     invariant every done in tiles[..at] {
-      not is_harder(original.level.without(done), original.level, settings.max_moves)
+      not is_harder(original.level.without(done), original.level, max_moves)
     }
 
     var tried = copy original
-    tried.try_removing(tile, settings.max_moves)
+    tried.try_removing(tile, max_moves)
     if tried.solution.size > original.solution.size { return tried }
   }
 
@@ -96,19 +61,19 @@ fn block_with_one_tile(original: Puzzle, settings: Settings) -> Puzzle? {
 }
 
 // Blocks one shortest solution after another, and removes no tile that the one at hand can spare.
-fn block_in_turn(original: Puzzle, settings: Settings) -> Puzzle? {
-  proved require is_draft(original, original.level, settings)
-  claim if result is some(puzzle) { is_draft(puzzle, original.level, settings) }
+fn block_in_turn(original: Puzzle, max_moves: Int?) -> Puzzle? {
+  proved require is_draft(original, original.level, max_moves)
+  claim if result is some(puzzle) { is_draft(puzzle, original.level, max_moves) }
 
   tiles = spare_tiles(original.level)
   var puzzle = original
   loop {
-    invariant is_draft(puzzle, original.level, settings)
+    invariant is_draft(puzzle, original.level, max_moves)
 
     var is_rerouted = false
     for tile in tiles {
       var tried = copy puzzle
-      tried.try_removing(tile, settings.max_moves)
+      tried.try_removing(tile, max_moves)
       if tried.solution.size > original.solution.size { return tried }
       if tried.solution == puzzle.solution { continue }
       puzzle = tried
@@ -155,10 +120,10 @@ spec fn is_harder(level: Level, original: Level, max_moves: Int?) -> Bool {
   }
 }
 
-spec fn is_draft(puzzle: Puzzle, original: Level, settings: Settings) -> Bool {
+spec fn is_draft(puzzle: Puzzle, original: Level, max_moves: Int?) -> Bool {
   is_cut_from(puzzle.level, original)
     and puzzle.level.is_solved_by(puzzle.solution)
-    and settings.allow(puzzle.solution.size)
+    and solver.is_allowed(puzzle.solution.size, max_moves)
 }
 
 spec fn are_spare(tiles: [Tile], original: Level) -> Bool {
@@ -182,17 +147,17 @@ fn Puzzle.try_removing(edit self, tile: Tile, max_moves: Int?) {
 }
 
 // Lays each of the tiles in turn, unless it would open a shortcut.
-fn Puzzle.put_back(edit self, tiles: [Tile]) {
+fn Puzzle.put_back(self, tiles: [Tile]) -> Puzzle {
   gaps = tiles.filter(tile => not @level.floor.has(tile))
 
   // Most tiles can be laid, so they're tried in batches, which grow for as long as they succeed.
-  var done = 0, batch_size = 1
+  var puzzle = self, done = 0, batch_size = 1
   while done < gaps.size {
     batch = gaps[done..].first_items(batch_size)
-    level = @level.with_tiles(batch)
+    level = puzzle.level.with_tiles(batch)
     solution = solver.shortest_solution(level) else panic("laying tiles spoils no solution")
     if solution.size >= @solution.size {
-      self = Puzzle { level, solution }
+      puzzle = Puzzle { level, solution }
       done += batch.size
       batch_size = 2 * batch.size
     } else if batch.size > 1 {
@@ -201,4 +166,6 @@ fn Puzzle.put_back(edit self, tiles: [Tile]) {
       done += 1
     }
   }
+
+  puzzle
 }

@@ -146,7 +146,7 @@ test "a unique level is harder, has one shortest solution in the model, and need
   }
 }
 
-// With no rounds, all is left to the search that follows them.
+// A round most often finds such a level first, so the search for one tile is also tried alone.
 test "it finds no unique level only if the model finds no one tile that would make one" (
   sample: Int,
   seed: Int,
@@ -156,7 +156,15 @@ test "it finds no unique level only if the model finds no one tile that would ma
   before = model.shortest_solutions(original)
   length = before.first()?.size else return
   max_moves = slack.map(more => length + more)
-  if made_unique(original, Settings { seed, rounds: each(0, 1), max_moves }) is not none { return }
+  puzzle = Puzzle { level: original, solution: solver.shortest_solution(original) else return }
+  aim = Aim(puzzle, is_unique: true, max_moves: max_moves)
+  found = if each(true, false) and aim.has_room() {
+    unique_with_one_tile(aim)
+  } else {
+    harden_uniquely(puzzle, Settings { seed, rounds: 1, max_moves })
+  }
+
+  if found is not none { return }
   for tile in plain_tiles(original) {
     level = original.without(tile)
     if not model.stands(level.floor, model.start_of(level)) { continue }

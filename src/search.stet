@@ -1,0 +1,119 @@
+// Runs the rounds, and keeps the hardest level that any of them gave.
+//
+// A round never knows how many will follow it. So a longer search begins with all of a shorter one,
+// and can't do worse.
+//
+// The longer a way around is, the likelier a round is to cut it before the short way. So until a
+// round's first try finds something, it makes a second, with the short ways blocked on purpose.
+part of generator
+
+// A level counts if its solution has at least `fewest` moves, and with `is_unique`, has no rival.
+data Aim { original: Puzzle, is_unique: Bool, fewest: Int, max_moves: Int? }
+
+data Progress {
+  tiles: List<Tile>,
+  rng: random.Rng,
+  latest: Puzzle? = none,  // the last level that a first try gave, which the next one starts from
+  best: Puzzle? = none,
+}
+
+fn Aim.new(original: Puzzle, is_unique: Bool, max_moves: Int?) -> Aim {
+  may_stay_as_long = is_unique and original.has_rival()
+  fewest = original.solution.size + if may_stay_as_long { 0 } else { 1 }
+  Aim { original, is_unique, fewest, max_moves }
+}
+
+fn Aim.has_room(self) -> Bool { @fewest <= (@max_moves else @fewest) }
+
+fn search(aim: Aim, seed: Int, rounds: Rounds) -> Puzzle? {
+  proved require aim.is_sound()
+  claim is_finished(result, aim)
+  claim if result is none { needs_several_tiles(aim) }
+
+  if not aim.has_room() { return none }
+  var progress = Progress { tiles: spare_tiles(aim.original.level), rng: random.new(seed) }
+  for round in 0..rounds {
+    if length_of(progress.best) == aim.max_moves { break }
+    progress = progress.after_round(aim, seed, round)
+  }
+
+  progress.best
+}
+
+// Finding nothing is worse than finding any level.
+fn length_of(found: Puzzle?) -> Int { found?.solution.size else -1 }
+
+fn Progress.after_round(take self, aim: Aim, seed: Int, round: Int) -> Progress {
+  var next = self
+  tried = reworked(next.latest else aim.original, aim, edit next.tiles, edit next.rng)
+  if tried is not none { next.latest = tried }
+  found = next.latest else second_try(next.best, aim, seed, round)
+  if length_of(found) >= length_of(next.best) { next.best = found }
+  next
+}
+
+// Goes on from the best level so far, or else from one whose short ways are blocked.
+fn second_try(take best: Puzzle?, aim: Aim, seed: Int, round: Int) -> Puzzle? {
+  var tiles = spare_tiles(aim.original.level), rng = random.stream(seed, round)
+
+  // Trying each tile alone always ends the same way, so only the first round does.
+  one_tile = if round == 0 { with_one_tile(aim) } else { none }
+  draft = try (best else one_tile else block_in_turn(aim.original, aim.max_moves))
+  reworked(draft, aim, edit tiles, edit rng) else draft.finished(aim, edit tiles, edit rng)
+}
+
+fn with_one_tile(aim: Aim) -> Puzzle? {
+  if aim.is_unique { return unique_with_one_tile(aim) }
+  block_with_one_tile(aim.original, aim.max_moves)
+}
+
+// Removes all the tiles that it can, and returns none if the level then doesn't count.
+fn reworked(draft: Puzzle, aim: Aim, edit tiles: List<Tile>, edit rng: random.Rng) -> Puzzle? {
+  var puzzle = draft
+  rng.shuffle(edit tiles)
+  for tile in tiles { puzzle.try_removing(tile, aim.max_moves) }
+
+  puzzle.finished(aim, edit tiles, edit rng)
+}
+
+// If the level counts, puts back all the tiles that it can.
+fn Puzzle.finished(self, aim: Aim, edit tiles: List<Tile>, edit rng: random.Rng) -> Puzzle? {
+  is_counted = @counts(aim)
+
+  // A plain round shuffles even if it found nothing. Changing that would change some seeds' levels.
+  if is_counted or not aim.is_unique { rng.shuffle(edit tiles) }
+  if not is_counted { return none }
+  if aim.is_unique { @refilled(aim.original.level, tiles) } else { @put_back(tiles) }
+}
+
+fn Puzzle.counts(self, aim: Aim) -> Bool {
+  @solution.size >= aim.fewest and not (aim.is_unique and @has_rival())
+}
+
+// It came from `Aim.new`, for a level that can be played.
+spec fn Aim.is_sound(self) -> Bool {
+  Puzzle { level, solution } = @original
+  may_stay_as_long = @is_unique and not rivals.is_only_shortest(level, solution)
+  solver.is_shortest(level, solution)
+    and is_cut_from(level, level)
+    and @fewest == solution.size + if may_stay_as_long { 0 } else { 1 }
+}
+
+// If a level was found, it counts, and it can be given to the user.
+spec fn is_finished(found: Puzzle?, aim: Aim) -> Bool {
+  puzzle = found else return true
+  is_draft(puzzle, aim.original.level, aim.max_moves)
+    and puzzle.solution.size >= aim.fewest
+    and if aim.is_unique {
+      rivals.is_only_shortest(puzzle.level, puzzle.solution)
+        and rivals.needs_every_gap(puzzle.level, puzzle.solution, aim.original.level)
+    }
+}
+
+spec fn needs_several_tiles(aim: Aim) -> Bool {
+  if aim.is_unique {
+    return no_one_tile_makes_unique(aim.original.level, aim.max_moves)
+  }
+
+  no_one_tile_hardens(aim.original.level, aim.max_moves)
+}
