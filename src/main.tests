@@ -444,6 +444,32 @@ test "generate --unique only closes the rivals, if the limit is the level's leng
   })
 }
 
+test "generate --unique only closes the rivals, if it finds nothing longer" with scenarios {
+  with_tool(() => {
+    rows = ["#+++##", "#+++##", "++G#+", "##+++#", "##++##", "++##+#+", "#++####"]
+    generated = run_command("generate - --unique", input: level_text("U", rows, "1 2"))
+    expect generated.stdout.contains("The only shortest solution has 5 moves.")
+
+    given = level_text("E", ["+++#", "#+G+", "#.++", "#+#+", "+#++"], "2 4")
+    expect run_command("generate - --unique", input: given) == CommandResult {
+      stdout: "// Seed 1 removed 2 tiles. The only shortest solution has 7 moves.\n"
+        + level_text("E", ["+++.", "#+G+", "#.++", "#+#+", "+.++"], "2 4")
+        + "solution NNNESWN\n",
+    }
+  })
+}
+
+test "generate --unique only closes the rivals, if a higher limit is no help" with scenarios {
+  with_tool(() => {
+    given = level_text("N", ["++#+#+", "++#+++", "+.+G##", "##++#+", "++#+++", "++++++"], "2 1")
+    expect run_command("generate - --unique --max-moves 20", input: given) == CommandResult {
+      stdout: "// Seed 1 removed 4 tiles. The only shortest solution has 6 moves.\n"
+        + level_text("N", ["++.+.+", "++#+++", "+.+G#.", "##++.+", "++#+++", "++++++"], "2 1")
+        + "solution SEENWS\n",
+    }
+  })
+}
+
 test "generate --unique prints no level if it has none that's harder" with scenarios {
   with_tool(() => {
     none_found = "found no harder level with one shortest solution"
