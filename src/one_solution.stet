@@ -20,6 +20,18 @@ pub fn harden_uniquely(original: Puzzle, settings: Settings) -> Puzzle? {
   search(aim, settings.seed, settings.rounds)
 }
 
+// If a level is found with the limit at the original's own length, one is found with any higher
+// limit, or with none.
+pub proof fn higher_limit_finds_one(original: Puzzle, strict: Settings, max_moves: Int?) {
+  require solver.is_shortest(original.level, original.solution)
+  require original.level.stands(original.level.start)
+  require strict.max_moves == original.solution.size
+  require solver.is_allowed(original.solution.size, max_moves)
+  claim if harden_uniquely(original, strict) is not none {
+    harden_uniquely(original, Settings { ..strict, max_moves }) is not none
+  }
+}
+
 // The moves are the level's only shortest solution, and within the limit. The original's shortest
 // solution is shorter, or it has several that are as short.
 pub spec fn is_harder_and_unique(
