@@ -27,6 +27,8 @@ None.
 12. A space typed in place of `.` never gives me a different piece without an error.
 13. For the same level, seed and other options, more rounds never give me an easier level, or none
     where I had one.
+14. If `--unique` finds a level with the limit at my level's own length, it finds one with any higher
+    limit or none, for the same seed and rounds.
 
 ## Other rules
 

@@ -17,7 +17,13 @@ pub fn harden_uniquely(original: Puzzle, settings: Settings) -> Puzzle? {
   claim if result is none { no_one_tile_makes_unique(original.level, settings.max_moves) }
 
   aim = Aim(original, is_unique: true, max_moves: settings.max_moves)
-  search(aim, settings.seed, settings.rounds)
+  search(aim, settings.seed, settings.rounds) else {
+    // Every longer route that the rounds took may have had a rival. So this is the very search that
+    // a limit at the original's own length would make, which only closes the rivals.
+    length = original.solution.size
+    if settings.max_moves is some(limit) and limit <= length { return none }
+    search(Aim { ..aim, max_moves: length }, settings.seed, settings.rounds)
+  }
 }
 
 // If a level is found with the limit at the original's own length, one is found with any higher
