@@ -207,6 +207,27 @@ test "whatever the level and options, more rounds give no easier level, and don'
   expect lengths.is_sorted()
 }
 
+// Expects seed 1, and at least 80 of seeds 1 to 100, to find a level in the default rounds.
+fn expect_mostly_found(level: Level, is_unique: Bool) {
+  are_found = List.filled_by(100, at => {
+    generated_length(level, is_unique, Settings { seed: at + 1, rounds: 10, max_moves: none }) > 0
+  })
+
+  expect are_found.count(is_found => is_found) >= 80 and are_found[0]
+}
+
+test "most seeds find the one pair of tiles that makes a small level harder" {
+  level = drawn_level("W## .##", ["####", "####", "####", "G###"], "2 0")
+  expect_mostly_found(level, is_unique: each(false, true))
+}
+
+test "most seeds find a harder way onto a large fixed platform" {
+  set_time_limit(120s)
+
+  rows = ["##########"] + List.filled_by(7, y => if y == 3 { "##+++G+++#" } else { "##+++++++#" })
+  expect_mostly_found(drawn_level("U", rows, "0 0"), is_unique: false)
+}
+
 fn unique_length_on(floor: Str, seed: Int) -> Int? {
   level = level_file.parse("piece\nD\nfloor\n{floor}start 0 0").level
   made_unique(level, Settings { seed, rounds: 10, max_moves: none })?.solution.size

@@ -304,6 +304,19 @@ test "generate prints the given file, with only tiles removed and a solution add
       + "The shortest solution has {moves.size} moves, up from {before}."
 }
 
+test "generate finds a harder level that needs two tiles removed" with scenarios {
+  with_tool(() => {
+    given = level_text("W## .##", ["####", "####", "####", "G###"], "2 0")
+    expect run_command("generate -", input: given) == CommandResult {
+      stdout: "// Seed 1 removed 2 tiles. The shortest solution has 17 moves, up from 3.\n"
+        + level_text("W## .##", ["####", "##..", "####", "G###"], "2 0")
+        + "solution WSENWSSENWSESWNWS\n",
+    }
+  })
+}
+
+const try_again = "; another --seed or more --rounds may find one"
+
 test "generate prints no level if it has none that's harder" with scenarios {
   with_tool(() => {
     expect run_command("generate ell --max-moves 1") == CommandResult {
@@ -318,7 +331,7 @@ test "generate prints no level if it has none that's harder" with scenarios {
 
     expect run_command("generate -", input: "piece\nD\nfloor\n####G\nstart 0 0") == CommandResult {
       exit_code: 1,
-      stderr: "oddblock: found no harder level; this one takes 4 moves\n",
+      stderr: "oddblock: found no harder level; this one takes 4 moves{try_again}\n",
     }
 
     expect run_command("generate ell --rounds 0").exit_code == 2
@@ -477,7 +490,7 @@ test "generate --unique prints no level if it has none that's harder" with scena
     expect run_command("generate - --unique --max-moves 8", input: corner)
       == failed("{none_found} within 8 moves; this one takes 8 moves")
     expect run_command("generate - --unique", input: level_text("D", ["G####"]))
-      == failed("{none_found}; this one takes 0 moves")
+      == failed("{none_found}; this one takes 0 moves{try_again}")
 
     unsolvable = level_text("D", ["#G"])
     expect run_command("generate - --unique", input: unsolvable)
@@ -504,9 +517,10 @@ test "generate keeps the fixed tiles, with or without --unique" with scenarios {
 
     all_fixed = level_text("#E\n#.", ["++++", "G+++", "++++", "++++"])
     expect run_command("generate -", input: all_fixed)
-      == failed("found no harder level; this one takes 4 moves")
-    expect run_command("generate - --unique", input: all_fixed)
-      == failed("found no harder level with one shortest solution; this one takes 4 moves")
+      == failed("found no harder level; this one takes 4 moves{try_again}")
+    expect run_command("generate - --unique", input: all_fixed) == failed(
+      "found no harder level with one shortest solution; this one takes 4 moves{try_again}"
+    )
   })
 }
 
