@@ -2,7 +2,7 @@ import ./floor { Floor, Square }
 import ./level_file { LevelFile }
 import ./maze
 import ./model
-import ./samples { each_sample, sample_level }
+import ./samples { each_sample, fixed_sample, sample_level }
 import ./space { Orientation, Pose }
 
 fn hardened(level: Level, settings: Settings) -> Puzzle? {
@@ -226,6 +226,21 @@ test "most seeds find a harder way onto a large fixed platform" {
 
   rows = ["##########"] + List.filled_by(7, y => if y == 3 { "##+++G+++#" } else { "##+++++++#" })
   expect_mostly_found(drawn_level("U", rows, "0 0"), is_unique: false)
+}
+
+// A miss is allowed, so this is about fixed samples and seeds, and not about generated ones.
+test "if one seed finds a harder level, most do" {
+  set_time_limit(120s)
+
+  is_unique = each(false, true)
+  for sample in 0..200 {
+    level = fixed_sample(sample)
+    found = [1, 2, 3, 4, 5].count(seed => {
+      generated_length(level, is_unique, Settings { seed, rounds: 10, max_moves: none }) > 0
+    })
+
+    expect found == 0 or found >= 4
+  }
 }
 
 fn unique_length_on(floor: Str, seed: Int) -> Int? {
