@@ -42,6 +42,8 @@ None.
 - A level is harder if its shortest solution has more moves. With `--unique` it must have just one
   shortest solution, which may be as long as before if the original had several.
 - `generate` may miss a harder level that needs several tiles removed, with or without `--unique`.
+- When it finds nothing, it suggests another try unless `--max-moves` is below the fewest moves that
+  would count as harder. It does so even for a level that no seed could change, such as a corridor.
 - Reports aren't capped, so a long, thin level of 200 KB can print gigabytes.
 - A piece's cubes must be joined face to face. Empty rows, columns and layers around them are
   dropped, so `start` places the cubes' own bounding box.

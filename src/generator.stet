@@ -39,6 +39,11 @@ pub fn harden(original: Puzzle, settings: Settings) -> Puzzle? {
   Puzzle { level: puzzle.level, solution }
 }
 
+// Whether the limit on moves allows any level that would count as harder.
+pub fn has_room(original: Puzzle, settings: Settings, is_unique: Bool) -> Bool {
+  Aim(original, is_unique, settings.max_moves).has_room()
+}
+
 // Looks for a tile that every shortest solution needs, and some longer one doesn't.
 fn block_with_one_tile(original: Puzzle, max_moves: Int?) -> Puzzle? {
   proved require solver.is_shortest(original.level, original.solution)
@@ -60,28 +65,42 @@ fn block_with_one_tile(original: Puzzle, max_moves: Int?) -> Puzzle? {
   none
 }
 
-// Blocks one shortest solution after another, and removes no tile that the one at hand can spare.
-fn block_in_turn(original: Puzzle, max_moves: Int?) -> Puzzle? {
+// With this many tries in each round, the tests' most stubborn level is found for nearly every
+// seed.
+const blocking_tries = 10
+
+// Returns a harder level, if one of a few tries at blocking the short ways leaves a longer one.
+fn block_at_random(original: Puzzle, max_moves: Int?, edit rng: random.Rng) -> Puzzle? {
   proved require is_draft(original, original.level, max_moves)
   claim if result is some(puzzle) { is_draft(puzzle, original.level, max_moves) }
 
-  tiles = spare_tiles(original.level)
-  var puzzle = original
-  loop {
-    invariant is_draft(puzzle, original.level, max_moves)
+  if original.solution.size == max_moves { return none }
+  for _ in 0..blocking_tries {
+    puzzle = block_in_turn(original, max_moves, edit rng)
+    if puzzle.solution.size > original.solution.size { return puzzle }
 
-    var is_rerouted = false
-    for tile in tiles {
-      var tried = copy puzzle
-      tried.try_removing(tile, max_moves)
-      if tried.solution.size > original.solution.size { return tried }
-      if tried.solution == puzzle.solution { continue }
-      puzzle = tried
-      is_rerouted = true
-    }
-
-    if not is_rerouted { return none }
+    // If no tile could be removed, every other try would end the same way.
+    if puzzle.level == original.level { return none }
   }
+
+  none
+}
+
+// Blocks one shortest solution after another, until it's longer or none of its tiles can go. Only
+// the tiles of the solution at hand are removed, which spares the long ways.
+fn block_in_turn(original: Puzzle, max_moves: Int?, edit rng: random.Rng) -> Puzzle {
+  proved require is_draft(original, original.level, max_moves)
+  claim is_draft(result, original.level, max_moves)
+
+  var puzzle = original, untried = Set.of(spare_tiles(original.level))
+  while puzzle.solution.size == original.solution.size {
+    used = rivals.used_tiles(puzzle.level, puzzle.solution)
+    tile = rng.choice(used.keys().filter(tile => untried.has(tile))) else break
+    _ = untried.swap_remove(tile)
+    puzzle.try_removing(tile, max_moves)
+  }
+
+  puzzle
 }
 
 fn spare_tiles(level: Level) -> List<Tile> {

@@ -123,7 +123,7 @@ fn generate(level: Level, options: GenerateOptions) -> Text {
   original = solved(level)
   settings = options.settings()
   puzzle = generator.harden(original, settings)
-    else fail Failure.nothing_harder(report.nothing_harder(original, settings))
+    else fail Failure.nothing_harder(report.nothing_harder(original, settings, is_unique: false))
 
   report.generated(original, puzzle, settings)
 }
@@ -143,7 +143,7 @@ fn generate_unique(level: Level, options: GenerateOptions) -> Text {
   original = solved(level)
   settings = options.settings()
   puzzle = generator.harden_uniquely(original, settings)
-    else fail Failure.nothing_harder(report.nothing_unique(original, settings))
+    else fail Failure.nothing_harder(report.nothing_harder(original, settings, is_unique: true))
 
   report.generated_unique(original, puzzle, settings)
 }

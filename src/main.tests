@@ -498,6 +498,25 @@ test "generate --unique prints no level if it has none that's harder" with scena
   })
 }
 
+test "generate suggests another try just if the limit leaves room for a harder level"
+    with scenarios {
+  with_tool(() => {
+    // This has 11 shortest solutions of 9 moves, and no tile that could be removed.
+    rivaled = level_text("#E\n#.", List.filled(5, "+++++++") + ["+++G+++"])
+    for (level, options, has_room) in [
+      (rivaled, "--max-moves 9", false),
+      (rivaled, "--max-moves 10", true),
+      (rivaled, "--max-moves 8 --unique", false),
+      (rivaled, "--max-moves 9 --unique", true),
+      (level_text("D", ["####G"]), "--max-moves 4 --unique", false),
+      (level_text("D", ["####G"]), "--max-moves 5 --unique", true),
+    ] {
+      result = run_command("generate - {options}", input: level)
+      expect result.exit_code == 1 and result.stderr.ends_with("{try_again}\n") == has_room
+    }
+  })
+}
+
 test "generate keeps the fixed tiles, with or without --unique" with scenarios {
   with_tool(() => {
     given = level_text("#E\n#.", ["##+#", "G###", "####", "####"])

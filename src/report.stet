@@ -216,17 +216,16 @@ fn reads_as(text: Str, file: LevelFile) -> Bool {
   (level_file.parse(text) == file) catch _ { false }
 }
 
-pub fn nothing_harder(original: Puzzle, settings: Settings) -> Text {
-  "found no harder level{limit_and_length(original, settings)}"
-}
+pub fn nothing_harder(original: Puzzle, settings: Settings, is_unique: Bool) -> Text {
+  var text = "found no harder level"
+  if is_unique { text.add(" with one shortest solution") }
+  if settings.max_moves is some(limit) { text.add(" within {move_count(limit)}") }
+  text.add("; this one takes {move_count(original.solution.size)}")
+  if generator.has_room(original, settings, is_unique) {
+    text.add("; another --seed or more --rounds may find one")
+  }
 
-pub fn nothing_unique(original: Puzzle, settings: Settings) -> Text {
-  "found no harder level with one shortest solution{limit_and_length(original, settings)}"
-}
-
-fn limit_and_length(original: Puzzle, settings: Settings) -> Text {
-  within = if settings.max_moves is some(limit) { " within {move_count(limit)}" } else { "" }
-  "{within}; this one takes {move_count(original.solution.size)}"
+  text
 }
 
 pub fn not_enforced(level: Level, moves: [Move], refusal: Refusal) -> Text {

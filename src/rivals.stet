@@ -115,7 +115,7 @@ pub spec fn is_used(level: Level, moves: [Move], tile: Tile, count: Int) -> Bool
   }
 }
 
-fn used_tiles(level: Level, moves: [Move]) -> Set<Tile> {
+pub fn used_tiles(level: Level, moves: [Move]) -> Set<Tile> {
   claim every tile: Tile { result.has(tile) == is_used(level, moves, tile, moves.size) }
   claim every tile in result { level.floor.has(tile) }
 

@@ -58,7 +58,7 @@ fn second_try(take best: Puzzle?, aim: Aim, seed: Int, round: Int) -> Puzzle? {
 
   // Trying each tile alone always ends the same way, so only the first round does.
   one_tile = if round == 0 { with_one_tile(aim) } else { none }
-  draft = try (best else one_tile else block_in_turn(aim.original, aim.max_moves))
+  draft = try (best else one_tile else block_at_random(aim.original, aim.max_moves, edit rng))
   reworked(draft, aim, edit tiles, edit rng) else draft.finished(aim, edit tiles, edit rng)
 }
 
