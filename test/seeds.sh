@@ -1,0 +1,19 @@
+#!/bin/sh
+# Checks how hard the sample tower level gets on the whole, over seeds 1 to 100.
+set -eu
+
+tower=$(dirname "$0")/../levels/tower.txt
+
+expect_average() {
+  least=$1
+  shift
+  total=0
+  for seed in $(seq 100); do
+    moves=$("$PROGRAM" generate "$tower" --seed "$seed" "$@" | sed -n 's/^solution //p')
+    total=$((total + ${#moves}))
+  done
+  [ "$total" -ge $((100 * least)) ] || { echo "generate $*: only $total moves in all"; exit 1; }
+}
+
+expect_average 84
+expect_average 81 --unique
