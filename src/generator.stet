@@ -94,8 +94,12 @@ fn block_in_turn(original: Puzzle, max_moves: Int?, edit rng: random.Rng) -> Puz
 
   var puzzle = original, untried = Set.of(spare_tiles(original.level))
   while puzzle.solution.size == original.solution.size {
+    invariant is_draft(puzzle, original.level, max_moves)
+    invariant every tile in untried { is_spare(original.level, tile) }
+
     used = rivals.used_tiles(puzzle.level, puzzle.solution)
     tile = rng.choice(used.keys().filter(tile => untried.has(tile))) else break
+    prove is_spare(original.level, tile)
     _ = untried.swap_remove(tile)
     puzzle.try_removing(tile, max_moves)
   }
@@ -121,6 +125,7 @@ pub spec fn is_cut_from(level: Level, original: Level) -> Bool {
     })
     and level.floor.has(level.goal) == original.floor.has(level.goal)
     and level.floor.has_same_fixed(original.floor)
+    and level.stands(level.start) returns _
     and level.stands(level.start)
 }
 
@@ -145,12 +150,19 @@ spec fn is_draft(puzzle: Puzzle, original: Level, max_moves: Int?) -> Bool {
     and solver.is_allowed(puzzle.solution.size, max_moves)
 }
 
-spec fn are_spare(tiles: [Tile], original: Level) -> Bool {
-  every tile in tiles { is_spare(original, tile) }
+spec fn are_the_spare(tiles: [Tile], original: Level) -> Bool {
+  every tile: Tile { tiles.has(tile) == is_spare(original, tile) }
 }
 
 // Removes a tile, if the level then has a solution that's not too long.
 fn Puzzle.try_removing(edit self, tile: Tile, max_moves: Int?) {
+  claim every original: Level {
+    if is_draft(old self, original, max_moves) and is_spare(original, tile) {
+      is_draft(self, original, max_moves)
+    }
+  }
+
+  spec before = @level
   if not @level.floor.has(tile) { return }
   @level.floor.set(tile, false)
   if @level.stands(@level.start) {
@@ -163,19 +175,26 @@ fn Puzzle.try_removing(edit self, tile: Tile, max_moves: Int?) {
   }
 
   @level.floor.set(tile, true)
+  prove if not before.floor.is_fixed(tile) { @level == before }
 }
 
 // Lays each of the tiles in turn, unless it would open a shortcut.
-fn Puzzle.put_back(self, tiles: [Tile]) -> Puzzle {
+fn Puzzle.put_back(self, original: Level, tiles: [Tile]) -> Puzzle {
+  proved require is_draft(self, original, none) and are_the_spare(tiles, original)
+  claim is_draft(result, original, none) and result.solution.size == @solution.size
+
   gaps = tiles.filter(tile => not @level.floor.has(tile))
 
   // Most tiles can be laid, so they're tried in batches, which grow for as long as they succeed.
   var puzzle = self, done = 0, batch_size = 1
   while done < gaps.size {
+    invariant is_draft(puzzle, original, none) and puzzle.solution.size == @solution.size
+
     batch = gaps[done..].first_items(batch_size)
     level = puzzle.level.with_tiles(batch)
     solution = solver.shortest_solution(level) else panic("laying tiles spoils no solution")
-    if solution.size >= @solution.size {
+    if solution.size == @solution.size {
+      if not level.stands(level.start) { panic("laying tiles never makes the piece fall") }
       puzzle = Puzzle { level, solution }
       done += batch.size
       batch_size = 2 * batch.size

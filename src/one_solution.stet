@@ -33,8 +33,9 @@ pub proof fn higher_limit_finds_one(original: Puzzle, strict: Settings, max_move
   require original.level.stands(original.level.start)
   require strict.max_moves == original.solution.size
   require solver.is_allowed(original.solution.size, max_moves)
-  claim if harden_uniquely(original, strict) is not none {
-    harden_uniquely(original, Settings { ..strict, max_moves }) is not none
+  claim if harden_uniquely(original, strict) returns some(_)
+      and harden_uniquely(original, Settings { ..strict, max_moves }) returns found {
+    found is not none
   }
 }
 
@@ -70,9 +71,7 @@ spec fn is_unique_answer(level: Level, original: Level, max_moves: Int?) -> Bool
 fn unique_with_one_tile(aim: Aim) -> Puzzle? {
   proved require aim.is_sound() and aim.has_room() and aim.is_unique
   claim if result is some(puzzle) {
-    is_draft(puzzle, aim.original.level, aim.max_moves)
-      and puzzle.solution.size >= aim.fewest
-      and rivals.is_only_shortest(puzzle.level, puzzle.solution)
+    is_draft(puzzle, aim.original.level, aim.max_moves) and meets(puzzle, aim)
   }
 
   claim if result is none { no_one_tile_makes_unique(aim.original.level, aim.max_moves) }
@@ -103,7 +102,7 @@ fn Puzzle.has_rival(self) -> Bool { rivals.first_rival(@level, @solution) is not
 
 fn Puzzle.refilled(self, original: Level, tiles: [Tile]) -> Puzzle {
   proved require rivals.is_only_shortest(@level, @solution) and is_cut_from(@level, original)
-  proved require are_spare(tiles, original) and has_every_spare(tiles, original)
+  proved require are_the_spare(tiles, original)
   claim result.solution == @solution and rivals.is_only_shortest(result.level, @solution)
   claim is_cut_from(result.level, original)
   claim rivals.needs_every_gap(result.level, @solution, original)
@@ -111,10 +110,4 @@ fn Puzzle.refilled(self, original: Level, tiles: [Tile]) -> Puzzle {
   level = rivals.refilled(@level, @solution, tiles)
   if not level.stands(level.start) { panic("laying tiles never makes the piece fall") }
   Puzzle { level, solution: @solution }
-}
-
-spec fn has_every_spare(tiles: [Tile], original: Level) -> Bool {
-  every tile: Tile {
-    if is_spare(original, tile) { tiles.has(tile) }
-  }
 }

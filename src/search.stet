@@ -33,7 +33,10 @@ fn search(aim: Aim, seed: Int, rounds: Rounds) -> Puzzle? {
   if not aim.has_room() { return none }
   var progress = Progress { tiles: spare_tiles(aim.original.level), rng: random.new(seed) }
   for round in 0..rounds {
-    if length_of(progress.best) == aim.max_moves { break }
+    invariant progress.is_toward(aim)
+    invariant round == 0 or progress.best is not none or needs_several_tiles(aim)
+
+    if progress.best is some(best) and best.solution.size == aim.max_moves { break }
     progress = progress.after_round(aim, seed, round)
   }
 
@@ -44,6 +47,11 @@ fn search(aim: Aim, seed: Int, rounds: Rounds) -> Puzzle? {
 fn length_of(found: Puzzle?) -> Int { found?.solution.size else -1 }
 
 fn Progress.after_round(take self, aim: Aim, seed: Int, round: Int) -> Progress {
+  proved require aim.is_sound() and aim.has_room() and @is_toward(aim)
+  claim result.is_toward(aim)
+  claim if result.best is none and round == 0 { needs_several_tiles(aim) }
+  claim length_of(result.best) >= length_of(old @best)
+
   var next = self
   tried = reworked(next.latest else aim.original, aim, edit next.tiles, edit next.rng)
   if tried is not none { next.latest = tried }
@@ -54,6 +62,10 @@ fn Progress.after_round(take self, aim: Aim, seed: Int, round: Int) -> Progress 
 
 // Goes on from the best level so far, or else from one whose short ways are blocked.
 fn second_try(take best: Puzzle?, aim: Aim, seed: Int, round: Int) -> Puzzle? {
+  proved require aim.is_sound() and aim.has_room() and is_finished(best, aim)
+  claim is_finished(result, aim)
+  claim if result is none and old best is none and round == 0 { needs_several_tiles(aim) }
+
   var tiles = spare_tiles(aim.original.level), rng = random.stream(seed, round)
 
   // Trying each tile alone always ends the same way, so only the first round does.
@@ -63,27 +75,48 @@ fn second_try(take best: Puzzle?, aim: Aim, seed: Int, round: Int) -> Puzzle? {
 }
 
 fn with_one_tile(aim: Aim) -> Puzzle? {
+  proved require aim.is_sound() and aim.has_room()
+  claim if result is some(puzzle) {
+    is_draft(puzzle, aim.original.level, aim.max_moves) and meets(puzzle, aim)
+  }
+
+  claim if result is none { needs_several_tiles(aim) }
+
   if aim.is_unique { return unique_with_one_tile(aim) }
   block_with_one_tile(aim.original, aim.max_moves)
 }
 
 // Removes all the tiles that it can, and returns none if the level then doesn't count.
 fn reworked(draft: Puzzle, aim: Aim, edit tiles: List<Tile>, edit rng: random.Rng) -> Puzzle? {
+  proved require is_draft(draft, aim.original.level, aim.max_moves)
+  proved require are_the_spare(tiles, aim.original.level)
+  claim is_finished(result, aim) and are_the_spare(tiles, aim.original.level)
+
   var puzzle = draft
   rng.shuffle(edit tiles)
-  for tile in tiles { puzzle.try_removing(tile, aim.max_moves) }
+  for tile in tiles {
+    invariant is_draft(puzzle, aim.original.level, aim.max_moves)
+
+    puzzle.try_removing(tile, aim.max_moves)
+  }
 
   puzzle.finished(aim, edit tiles, edit rng)
 }
 
 // If the level counts, puts back all the tiles that it can.
 fn Puzzle.finished(self, aim: Aim, edit tiles: List<Tile>, edit rng: random.Rng) -> Puzzle? {
+  proved require is_draft(self, aim.original.level, aim.max_moves)
+  proved require are_the_spare(tiles, aim.original.level)
+  claim is_finished(result, aim) and are_the_spare(tiles, aim.original.level)
+  claim (result is not none) == meets(self, aim)
+
   is_counted = @counts(aim)
 
   // A plain round shuffles even if it found nothing. Changing that would change some seeds' levels.
   if is_counted or not aim.is_unique { rng.shuffle(edit tiles) }
   if not is_counted { return none }
-  if aim.is_unique { @refilled(aim.original.level, tiles) } else { @put_back(tiles) }
+  original = aim.original.level
+  if aim.is_unique { @refilled(original, tiles) } else { @put_back(original, tiles) }
 }
 
 fn Puzzle.counts(self, aim: Aim) -> Bool {
@@ -99,15 +132,25 @@ spec fn Aim.is_sound(self) -> Bool {
     and @fewest == solution.size + if may_stay_as_long { 0 } else { 1 }
 }
 
-// If a level was found, it counts, and it can be given to the user.
+spec fn meets(puzzle: Puzzle, aim: Aim) -> Bool {
+  puzzle.solution.size >= aim.fewest
+    and if aim.is_unique { rivals.is_only_shortest(puzzle.level, puzzle.solution) }
+}
+
+// If a level was found, it can be given to the user.
 spec fn is_finished(found: Puzzle?, aim: Aim) -> Bool {
   puzzle = found else return true
   is_draft(puzzle, aim.original.level, aim.max_moves)
-    and puzzle.solution.size >= aim.fewest
+    and meets(puzzle, aim)
     and if aim.is_unique {
-      rivals.is_only_shortest(puzzle.level, puzzle.solution)
-        and rivals.needs_every_gap(puzzle.level, puzzle.solution, aim.original.level)
+      rivals.needs_every_gap(puzzle.level, puzzle.solution, aim.original.level)
     }
+}
+
+spec fn Progress.is_toward(self, aim: Aim) -> Bool {
+  are_the_spare(@tiles, aim.original.level)
+    and is_finished(@latest, aim)
+    and is_finished(@best, aim)
 }
 
 spec fn needs_several_tiles(aim: Aim) -> Bool {
