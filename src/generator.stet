@@ -3,7 +3,7 @@
 // Each round removes all the tiles that it can, in a random order, which forces a longer route. It
 // then puts back all that open no shortcut. Those make the side turnings, and give the next round
 // room to find a still longer route.
-part one_solution, search
+part one_solution, search, proofs/search
 
 import random
 import ./level { Level }
@@ -35,8 +35,27 @@ pub fn harden(original: Puzzle, settings: Settings) -> Puzzle? {
 
   // This last search is what guarantees the solution, whatever the rounds did.
   solution = solver.shortest_solution(puzzle.level) else panic("every change kept a solution")
-  if solution.size <= original.solution.size { panic("a draft's solution is a shortest one") }
+  if solution.size != puzzle.solution.size { panic("a draft's solution is a shortest one") }
   Puzzle { level: puzzle.level, solution }
+}
+
+// More rounds never give a shorter solution, nor none where fewer gave one.
+pub proof fn more_rounds_are_no_worse(original: Puzzle, fewer: Settings, more: Settings) {
+  require solver.is_shortest(original.level, original.solution)
+  require original.level.stands(original.level.start)
+  require more == Settings { ..fewer, rounds: more.rounds }, more.rounds >= fewer.rounds
+  claim if harden(original, fewer) returns some(before) and harden(original, more) returns after {
+    after is some(puzzle) and puzzle.solution.size >= before.solution.size
+  }
+
+  claim if harden_uniquely(original, fewer) returns some(before)
+      and harden_uniquely(original, more) returns after {
+    after is some(puzzle) and puzzle.solution.size >= before.solution.size
+  }
+
+  prove every aim: Aim { is_kept(aim, fewer.seed, fewer.rounds, more.rounds) } by {
+    progress_is_kept(aim, fewer.seed, fewer.rounds, more.rounds)
+  }
 }
 
 // Whether the limit on moves allows any level that would count as harder.

@@ -29,18 +29,36 @@ fn search(aim: Aim, seed: Int, rounds: Rounds) -> Puzzle? {
   proved require aim.is_sound()
   claim is_finished(result, aim)
   claim if result is none { needs_several_tiles(aim) }
+  claim if aim.has_room() {
+    progress_after(aim, seed, rounds) is some(last) and identical(result, last.best)
+  } else {
+    result is none
+  }
 
   if not aim.has_room() { return none }
-  var progress = Progress { tiles: spare_tiles(aim.original.level), rng: random.new(seed) }
+  var progress = Progress(aim, seed)
   for round in 0..rounds {
     invariant progress.is_toward(aim)
     invariant round == 0 or progress.best is not none or needs_several_tiles(aim)
+    invariant progress_after(aim, seed, round) is some(same) and identical(same, progress)
 
-    if progress.best is some(best) and best.solution.size == aim.max_moves { break }
+    if progress.is_at_limit(aim) {
+      proof stays_at_limit(aim, seed, round, rounds)
+      break
+    }
+
     progress = progress.after_round(aim, seed, round)
   }
 
   progress.best
+}
+
+fn Progress.new(aim: Aim, seed: Int) -> Progress {
+  Progress { tiles: spare_tiles(aim.original.level), rng: random.new(seed) }
+}
+
+fn Progress.is_at_limit(self, aim: Aim) -> Bool {
+  @best is some(puzzle) and puzzle.solution.size == aim.max_moves
 }
 
 // Finding nothing is worse than finding any level.
