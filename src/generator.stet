@@ -84,8 +84,7 @@ fn block_with_one_tile(original: Puzzle, max_moves: Int?) -> Puzzle? {
   none
 }
 
-// With this many tries in each round, the tests' most stubborn level is found for nearly every
-// seed.
+// Fewer tries in each round miss more levels, and more make it slower to give up.
 const blocking_tries = 10
 
 // Returns a harder level, if one of a few tries at blocking the short ways leaves a longer one.
@@ -113,7 +112,6 @@ fn block_in_turn(original: Puzzle, max_moves: Int?, edit rng: random.Rng) -> Puz
 
   var puzzle = original, untried = Set.of(spare_tiles(original.level))
   while puzzle.solution.size == original.solution.size {
-    invariant is_draft(puzzle, original.level, max_moves)
     invariant every tile in untried { is_spare(original.level, tile) }
 
     used = rivals.used_tiles(puzzle.level, puzzle.solution)

@@ -87,7 +87,7 @@ fn unique_with_one_tile(aim: Aim) -> Puzzle? {
     var tried = copy original
     tried.try_removing(tile, aim.max_moves)
 
-    // Most tiles spoil neither of these, and a replay is much cheaper than a search for a rival.
+    // Most often the original's rival survives, and replaying it is much cheaper than a search.
     if rival is some(moves) and moves != tried.solution and tried.level.replay(moves) is :home {
       continue
     }

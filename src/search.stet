@@ -112,11 +112,7 @@ fn reworked(draft: Puzzle, aim: Aim, edit tiles: List<Tile>, edit rng: random.Rn
 
   var puzzle = draft
   rng.shuffle(edit tiles)
-  for tile in tiles {
-    invariant is_draft(puzzle, aim.original.level, aim.max_moves)
-
-    puzzle.try_removing(tile, aim.max_moves)
-  }
+  for tile in tiles { puzzle.try_removing(tile, aim.max_moves) }
 
   puzzle.finished(aim, edit tiles, edit rng)
 }

@@ -1,6 +1,7 @@
 part of generator
 
-// Where a search stands after this many rounds, or none if one of them would panic.
+// Where a search stands after this many rounds, or none if one of them would panic. This is how a
+// proof can compare two searches.
 spec fn progress_after(aim: Aim, seed: Int, rounds: Int) -> Progress? {
   if rounds <= 0 {
     return if Progress(aim, seed) returns _ { Progress(aim, seed) } else { none }
@@ -8,6 +9,8 @@ spec fn progress_after(aim: Aim, seed: Int, rounds: Int) -> Progress? {
 
   before = try progress_after(aim, seed, rounds - 1)
   if before.is_at_limit(aim) { return before }
+
+  // These hold in every search, and are only here because `after_round` requires them.
   if rounds - 1 <= Int.max_value()
       and aim.is_sound()
       and aim.has_room()
