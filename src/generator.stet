@@ -71,14 +71,16 @@ fn block_with_one_tile(original: Puzzle, max_moves: Int?) -> Puzzle? {
   claim if result is none { no_one_tile_hardens(original.level, max_moves) }
 
   tiles = spare_tiles(original.level)
+  var tried = copy original
   for at, tile in tiles {
+    invariant tried == original
     invariant every done in tiles[..at] {
       not is_harder(original.level.without(done), original.level, max_moves)
     }
 
-    var tried = copy original
     tried.try_removing(tile, max_moves)
     if tried.solution.size > original.solution.size { return tried }
+    tried.undo_removing(tile, original)
   }
 
   none
@@ -193,6 +195,12 @@ fn Puzzle.try_removing(edit self, tile: Tile, max_moves: Int?) {
 
   @level.floor.set(tile, true)
   prove if not before.floor.is_fixed(tile) { @level == before }
+}
+
+// On a large floor, this is much quicker than a new copy of the original.
+fn Puzzle.undo_removing(edit self, tile: Tile, original: Puzzle) {
+  @level.floor.set(tile, true)
+  @solution = original.solution
 }
 
 // Lays each of the tiles in turn, unless it would open a shortcut.

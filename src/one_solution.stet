@@ -79,20 +79,20 @@ fn unique_with_one_tile(aim: Aim) -> Puzzle? {
   original = aim.original
   rival = rivals.first_rival(original.level, original.solution)
   tiles = spare_tiles(original.level)
+  var tried = copy original
   for at, tile in tiles {
+    invariant tried == original
     invariant every done in tiles[..at] {
       not is_unique_answer(original.level.without(done), original.level, aim.max_moves)
     }
 
-    var tried = copy original
     tried.try_removing(tile, aim.max_moves)
 
     // Most often the original's rival survives, and replaying it is much cheaper than a search.
-    if rival is some(moves) and moves != tried.solution and tried.level.replay(moves) is :home {
-      continue
-    }
-
-    if tried.counts(aim) { return tried }
+    is_rivaled =
+      rival is some(moves) and moves != tried.solution and tried.level.replay(moves) is :home
+    if not is_rivaled and tried.counts(aim) { return tried }
+    tried.undo_removing(tile, original)
   }
 
   none
