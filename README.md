@@ -91,7 +91,8 @@ positions  depth  way in (the last move is the wrong turn)
 
 `generate` removes `#` tiles to lengthen the shortest solution, and prints the new level with that
 solution. `--seed` picks another level, `--max-moves` caps the difficulty, and `--rounds` (10 by
-default) sets how long it tries.
+default) sets how long it tries. More rounds never give an easier level. If it finds none, it suggests
+another seed or more rounds, unless `--max-moves` leaves no room for one.
 
 ```console
 $ out/oddblock generate levels/tower.txt --max-moves 20
@@ -117,8 +118,9 @@ The marked face is on the goal after 90 moves.
 ```
 
 With `--unique`, the new level has just one shortest solution. That may be as long as before if the
-original had several, so `--max-moves` at the level's own length only closes the rivals. Putting back
-any one removed tile would shorten the solution or add a second.
+original had several, so `--max-moves` at the level's own length only closes the rivals. With a higher
+limit or none, it falls back on that if it finds nothing else. Putting back any one removed tile would
+shorten the solution or add a second.
 
 ```console
 $ out/oddblock generate levels/tower.txt --unique --max-moves 20 | head -n 1
@@ -142,9 +144,11 @@ If its reader goes away, as `head` does, the program stops quietly with 141.
 
 Solving an open floor of 1,000 by 1,000 tiles takes about 5 s and 1 GB. Generating solves the level
 again for most tiles, so its time grows with the square of the area: under a second for 14 by 10,
-7 s for 30 by 30, and a minute for 50 by 50. `--unique` takes about as long. Counting solutions takes
-under a second for 300 by 300, and 7 s for 1,000 by 1,000. Enforcing a route from corner to corner
-takes about 2 s for 50 by 50, and up to 20 s for 100 by 100.
+7 s for 30 by 30, and a minute for 50 by 50. A low `--max-moves` makes it much quicker: with 20, it
+takes about 4 s for 200 by 200, and 12 s for 1,000 by 1,000. `--unique` takes about as long, and
+giving up can take several times longer. Counting solutions takes under a second for 300 by 300, and
+7 s for 1,000 by 1,000. Enforcing a route from corner to corner takes about 2 s for 50 by 50, and up
+to 20 s for 100 by 100.
 
 ## What's proved
 
@@ -177,8 +181,12 @@ and so would a failure of one of the checks in the next section.
 - A level from `generate --unique` has a longer solution than the original, or one as long where the
   original had several.
 - When `generate` says that it found no harder level, removing any one `#` tile won't make one that's
-  within `--max-moves`. The same goes for `--unique`. Removing several still might, and with many
-  fixed tiles such a level is easy to miss. Try another seed, more rounds or a lower `--max-moves`.
+  within `--max-moves`. The same goes for `--unique`. Removing several still might, and such a level
+  can be missed. Try another seed, more rounds or a lower `--max-moves`.
+- For the same level, seed and other options, more rounds never give a shorter solution, nor find
+  nothing where fewer found a level. Without `--unique`, this rests on the first check below.
+- If `--unique` finds a level with `--max-moves` at the original's own length, it finds one with any
+  higher limit or none, for the same seed and rounds.
 - A level from `enforce` has your moves as its solution, and keeps every tile that bears the piece on
   their way, even one that the piece could do without.
 - `enforce` refuses only moves that don't win, or that have a rival on the tiles that it must keep:
@@ -195,8 +203,9 @@ and which letter stands for it.
 It's proved that these checks aren't skipped, and that passing them means what's said here. That they
 pass is only tested.
 
-- A level that's generated without `--unique` is harder than the original.
-- In a level from `--unique` or `enforce`, the piece still stands at the start, and the solution
+- A level that's generated without `--unique` is as hard as its round took it to be, and so is harder
+  than the original.
+- In a generated or enforced level, the piece still stands at the start, and the solution
   still wins once its spare tiles have been removed or put back.
 - A generated or enforced level's text reads back as that very level and solution.
 - No position in a dead end is on a route to the goal that passes no position twice, and every other
@@ -212,9 +221,12 @@ the count, the list, `enforce` and `generate --unique` are compared with it too.
 - How the dead positions are grouped into dead ends, and what's printed of them: each one's size,
   depth and way in, the totals and the map.
 - The tiles where the mark can land, and each line and picture of a replay.
-- Reading a piece's drawing, and which pieces are refused.
+- Reading a piece's drawing, and which pieces are refused. So it's only tested that a space typed for
+  a `.` never gives another piece.
 - That the generator finds harder levels that need several tiles removed, and that without `--unique`
   each tile it removes closes a shortcut. It doesn't promise the hardest.
+- That on sample levels most seeds find a harder one if any does, and that a short level on a large
+  floor is quick. Over seeds 1 to 100, levels/tower.txt averages 84 moves, or 81 with `--unique`.
 - That on an open floor of 10 by 8 with `--max-moves 20`, `--unique` succeeds about as often as plain
   `generate`, with solutions about as long. With no limit, they tend to be shorter.
 - That `enforce` decides the tiles in reading order.
