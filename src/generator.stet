@@ -210,23 +210,25 @@ fn Puzzle.put_back(self, original: Level, tiles: [Tile]) -> Puzzle {
 
   gaps = tiles.filter(tile => not @level.floor.has(tile))
 
-  // Most tiles can be laid, so they're tried in batches, which grow for as long as they succeed.
-  var puzzle = self, done = 0, batch_size = 1
+  // On a large floor most tiles can be laid, so they're tried in batches. In a maze a batch would
+  // most often fail, so it only starts to grow after a few tiles in a row have been laid.
+  var puzzle = self, done = 0, pace = 1
   while done < gaps.size {
     invariant is_draft(puzzle, original, none) and puzzle.solution.size == @solution.size
 
-    batch = gaps[done..].first_items(batch_size)
+    batch = gaps[done..].first_items(1 + pace / 16)
     level = puzzle.level.with_tiles(batch)
     solution = solver.shortest_solution(level) else panic("laying tiles spoils no solution")
     if solution.size == @solution.size {
       if not level.stands(level.start) { panic("laying tiles never makes the piece fall") }
       puzzle = Puzzle { level, solution }
       done += batch.size
-      batch_size = 2 * batch.size
+      pace *= 2
     } else if batch.size > 1 {
-      batch_size = batch.size / 2
+      pace /= 2
     } else {
       done += 1
+      pace = 1
     }
   }
 
