@@ -62,6 +62,38 @@ test "replay uses the level's own solution unless it's given moves" with scenari
   })
 }
 
+test "replay starts off the floor's edge, and reads spaced moves in lower case" with scenarios {
+  with_tool(() => {
+    level = level_text("##E", ["###", "####", "#G#"], "-1 0") + "solution s s e n w s\n"
+    expect run_command("replay -", input: level) == CommandResult {
+      stdout: lines([
+        "start: at -1,0; top faces up, north side north, mark east; on 0,0 1,0",
+        "1 south: at -1,1; top faces south, north side up, mark east; on 0,1 1,1",
+        "2 south: at -1,2; top faces down, north side south, mark east; on 0,2 1,2",
+        "3 east: at 2,2; top faces west, north side south, mark down; on 2,2",
+        "4 north: at 2,-1; top faces west, north side up, mark south; on 2,0 2,1",
+        "5 west: at 1,-1; top faces down, north side west, mark south; on 1,0 1,1",
+        "6 south: at 1,2; top faces north, north side west, mark down; on 1,2",
+        "The marked face is on the goal after 6 moves.",
+      ]),
+    }
+  })
+}
+
+test "replay shows a fall with the center over the edge of a tile" with scenarios {
+  with_tool(() => {
+    expect run_command("replay - EEE", input: level_text("#E", ["####.G"])) == CommandResult {
+      exit_code: 1,
+      stdout: lines([
+        "start: at 0,0; top faces up, north side north, mark east; on 0,0 1,0",
+        "1 east: at 2,0; top faces east, north side north, mark down; on 2,0",
+        "2 east: at 3,0; top faces down, north side north, mark west; on 3,0",
+        "The piece falls on move 2.",
+      ]),
+    }
+  })
+}
+
 test "solve prints a shortest solution, or says that there's none" with scenarios {
   with_tool(() => {
     expect run_command("solve ell")
@@ -78,6 +110,14 @@ test "solve prints a shortest solution, or says that there's none" with scenario
 
     expect run_command("solve -", input: "piece\nU\nfloor\nG\nstart 0 0").stdout
       == "There's no solution. The piece can reach 1 position, and its mark lands on no tile.\n"
+  })
+}
+
+test "solve reads CR LF, and pays no heed to the level's own solution" with scenarios {
+  with_tool(() => {
+    level = "// The corner.\n{level_text("#E\n#.", ["##.##", "####G", "#####"])}solution WWW\n"
+    expect run_command("solve -", input: level.replace("\n", "\r\n"))
+      == CommandResult { stdout: "The shortest solution has 8 moves:\nSENESWNE\n" }
   })
 }
 
@@ -159,6 +199,24 @@ test "dead-ends lists the wrong turns, and maps the tiles that lead nowhere" wit
     unsolvable = "piece\nD\nfloor\n#G\nstart 0 0"
     expect run_command("dead-ends -", input: unsolvable)
       == run_command("solve -", input: unsolvable)
+  })
+}
+
+test "dead-ends still prints its map if there's no dead end" with scenarios {
+  with_tool(() => {
+    level = level_text("D", ["####G", "#...#", "#.#.#", "#...#", "#####"])
+    expect run_command("dead-ends -", input: level) == CommandResult {
+      stdout: lines([
+        "The piece can reach 16 positions, with no dead end.",
+        "",
+        "Tiles that bear the piece only in dead ends are x, and those that never do are -:",
+        "  # # # # G",
+        "  # . . . #",
+        "  # . - . #",
+        "  # . . . #",
+        "  # # # # #",
+      ]),
+    }
   })
 }
 
@@ -315,6 +373,40 @@ test "generate finds a harder level that needs two tiles removed" with scenarios
   })
 }
 
+test "a seed gives the level that it always has" with scenarios {
+  with_tool(() => {
+    open = "##+++++++#"
+    cut = "#.+++++++#"
+    given = level_text("U", ["##########", open, open, open, "##+++G+++#", open, open, open])
+    expect run_command("generate - --seed 2", input: given) == CommandResult {
+      stdout: "// Seed 2 removed 6 tiles. The shortest solution has 13 moves, up from 9.\n"
+        + level_text("U", ["##.#######", cut, cut, cut, "#.+++G+++#", cut, open, open])
+        + "solution SSSSSSEENEEEN\n",
+    }
+  })
+}
+
+test "a seed gives the unique level that it always has" with scenarios {
+  with_tool(() => {
+    given = tee_level(List.filled(7, "##########") + ["#########G"])
+    harder = tee_level([
+      "###.##.##.",
+      "##..##.#.#",
+      "##.....#..",
+      ".#.###.#.#",
+      "#######.##",
+      "###.###..#",
+      "###..#..##",
+      "##.###..#G",
+    ])
+
+    expect run_command("generate - --unique --seed 3 --rounds 2", input: given) == CommandResult {
+      stdout: "// Seed 3 removed 29 tiles. The only shortest solution has 40 moves.\n"
+        + "{harder}solution SSESENWWSEENWWNESESWNNESWSWNESWNENESSEES\n",
+    }
+  })
+}
+
 const try_again = "; another --seed or more --rounds may find one"
 
 test "generate prints no level if it has none that's harder" with scenarios {
@@ -373,6 +465,19 @@ test "enforce succeeds if no tile has to go" with scenarios {
     at_home = level_text("D", ["G#"]) + "solution\n"
     expect run_command("enforce -", input: at_home) == CommandResult {
       stdout: "// Removed 0 tiles. The only shortest solution has 0 moves.\n{at_home}",
+    }
+  })
+}
+
+test "enforce prints a level without its comments, or the space around its piece" with scenarios {
+  with_tool(() => {
+    given = "// Level 3, first draft.\n"
+      + level_text("...\n.#E\n.#", ["##.##", "// The goal is in this row.", "####G", "#####"])
+
+    expect run_command("enforce - 'senes wne'", input: given) == CommandResult {
+      stdout: "// Removed 0 tiles. The only shortest solution has 8 moves.\n"
+        + level_text("#E\n#.", ["##.##", "####G", "#####"])
+        + "solution SENESWNE\n",
     }
   })
 }
