@@ -1,3 +1,4 @@
+import ./helpers { Printout, drawn_level }
 import ./level_file
 import ./maze { explore }
 import ./model
@@ -6,8 +7,7 @@ import ./samples { each_sample, sample_level }
 import ./space { Move, Tile }
 
 // Gives each dead end as its way in, its size and its depth.
-fn dead_ends_of(floor: Str, start: Str) -> List<(Text, Int, Int)> {
-  level = level_file.parse("piece\nD\nfloor\n{floor}\nstart {start}").level
+fn dead_ends_of(level: Level) -> List<(Text, Int, Int)> {
   maze = explore(level)
   find(level, maze).map(found => {
     (level_file.moves_text(maze.route_to(found.positions[0])), found.positions.size, found.depth)
@@ -15,19 +15,20 @@ fn dead_ends_of(floor: Str, start: Str) -> List<(Text, Int, Int)> {
 }
 
 test "a corridor has none, and a side passage is one" {
-  expect dead_ends_of("####G", "0 0") == []
-  expect dead_ends_of("G##", "0 0") == []
-  expect dead_ends_of("#####G\n...#..\n...#..", "1 0") == [("EES", 2, 2), ("W", 1, 1)]
+  expect dead_ends_of(drawn_level("D", ["####G"])) == []
+  expect dead_ends_of(drawn_level("D", ["G##"])) == []
+  expect dead_ends_of(drawn_level("D", ["#####G", "...#..", "...#.."], "1 0"))
+    == [("EES", 2, 2), ("W", 1, 1)]
 }
 
 test "a room with one door is a dead end, though the piece can go in circles there" {
   // Circling turns the die three ways, which makes 12 positions in the room and 3 in its doorway.
   // The two new ways lead on to 5 positions each in the corridor, and neither gets home.
-  expect dead_ends_of("####G\n.#...\n.##..\n.##..", "0 0") == [("ES", 25, 11)]
+  expect dead_ends_of(drawn_level("D", ["####G", ".#...", ".##..", ".##.."])) == [("ES", 25, 11)]
 }
 
 test "a detour that rejoins the route isn't a dead end" {
-  expect dead_ends_of("####G\n#...#\n#...#\n#...#\n#####", "0 0") == []
+  expect dead_ends_of(drawn_level("D", ["####G", "#...#", "#...#", "#...#", "#####"])) == []
 }
 
 // The model's blocks, by number from the start's 0.
@@ -120,9 +121,9 @@ fn index_after(level: Level, network: Network, moves: [Move]) -> Int {
 
 fn printed_lines(level: Level) -> List<Text> {
   maze = explore(level)
-  var printed = List<u8>()
-  report.dead_end_list(level, maze, find(level, maze), text => printed.extend(text))
-  (printed.utf8() else panic("it's text")).lines().map(line => copy line)
+  var printed = Printout {}
+  report.dead_end_list(level, maze, find(level, maze), text => printed.add(text))
+  printed.lines()
 }
 
 // Checks each printed row against the model, and that no dead end lacks a row.

@@ -1,5 +1,6 @@
 import graph
 import random
+import ./helpers { level_text }
 import ./model
 import ./samples { each_sample, sample_level }
 
@@ -106,7 +107,7 @@ test "the piece in play is the one that was drawn, and only a flawed one is refu
   }
 
   floor = Floor { rows: List.filled(4, List.filled(5, Square.plain)) }
-  text = "piece\n{drawing(cubes, marked, letter)}\nfloor\nG####\n{"#####\n".repeat(3)}start 2 1"
+  text = level_text(drawing(cubes, marked, letter), ["G####"] + List.filled(3, "#####"), "2 1")
   level = parse(text).level catch mistake {
     if joined.size < cubes.size {
       expect mistake.message == piece.Flaw.not_joined.message
@@ -163,7 +164,7 @@ test "spaces typed in place of . never give another piece" (seed: Int) {
     typed.push(if letter == '.' and rng.below(one_in) == 0 { ' ' } else { letter })
   }
 
-  file = parse("piece\n{typed}floor\n{"#########\n".repeat(9)}G\nstart 0 0") catch _ { return }
+  file = parse(level_text(typed, List.filled(9, "#########") + ["G"])) catch _ { return }
   expect Set.of(file.level.piece.cubes) == Set.of(piece.cubes)
   expect file.level.piece.mark == piece.mark
 }

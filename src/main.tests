@@ -1,16 +1,15 @@
 // These tests run the real main on a simulated machine.
 import server/scenarios { CommandResult, run_command, start_command }
+import ./helpers { Printout, drawn_level, ell_piece, level_text, lines, open_rows, tower_piece }
 import ./model
 import ./samples { each_sample, fixed_sample, sample_level }
 
-// An L of three cubes, with the mark on the end of one arm.
-const ell = "piece\n#E\n#.\n\nfloor\n##G#\n####\n\nstart 0 0\n"
+// A level that one move east wins.
+const ell = level_text(ell_piece, ["##G#", "####"])
 
 fn with_tool(scene: fn()) {
   scenarios.run(main, autostart: false, files: [("ell", ell)], scene)
 }
-
-fn lines(texts: [Str]) -> Text { texts.join("\n") + "\n" }
 
 test "replay follows position, orientation and support" with scenarios {
   with_tool(() => {
@@ -98,9 +97,9 @@ test "solve prints a shortest solution, or says that there's none" with scenario
   with_tool(() => {
     expect run_command("solve ell")
       == CommandResult { stdout: "The shortest solution has 1 move:\nE\n" }
-    expect run_command("solve -", input: "piece\nD\nfloor\nG\nstart 0 0")
+    expect run_command("solve -", input: level_text("D", ["G"]))
       == CommandResult { stdout: "The marked face starts on the goal.\n" }
-    expect run_command("solve -", input: "piece\nD\nfloor\n#G\nstart 0 0") == CommandResult {
+    expect run_command("solve -", input: level_text("D", ["#G"])) == CommandResult {
       exit_code: 1,
       stdout: lines([
         "There's no solution. The piece can reach 2 positions, and its mark lands only on *:",
@@ -108,27 +107,23 @@ test "solve prints a shortest solution, or says that there's none" with scenario
       ]),
     }
 
-    expect run_command("solve -", input: "piece\nU\nfloor\nG\nstart 0 0").stdout
+    expect run_command("solve -", input: level_text("U", ["G"])).stdout
       == "There's no solution. The piece can reach 1 position, and its mark lands on no tile.\n"
   })
 }
 
 test "solve reads CR LF, and pays no heed to the level's own solution" with scenarios {
   with_tool(() => {
-    level = "// The corner.\n{level_text("#E\n#.", ["##.##", "####G", "#####"])}solution WWW\n"
+    level = "// The corner.\n{level_text(ell_piece, ["##.##", "####G", "#####"])}solution WWW\n"
     expect run_command("solve -", input: level.replace("\n", "\r\n"))
       == CommandResult { stdout: "The shortest solution has 8 moves:\nSENESWNE\n" }
   })
 }
 
-// Returns a level with this piece and floor, as the program would write it.
-fn level_text(piece: Str, rows: [Str], start: Str = "0 0") -> Text {
-  "piece\n{piece}\n\nfloor\n{lines(rows)}\nstart {start}\n"
-}
-
 test "solutions counts them all, and lists the first few" with scenarios {
   with_tool(() => {
-    level = level_text("#E\n#.", ["#######", "#######", "#######", "#######", "#######", "###G###"])
+    level =
+      level_text(ell_piece, ["#######", "#######", "#######", "#######", "#######", "###G###"])
     first_ten = lines([
       "The level has 11 shortest solutions of 9 moves:",
       "EEEESWSWS",
@@ -158,7 +153,7 @@ test "solutions counts them all, and lists the first few" with scenarios {
 
 test "solutions writes large counts with commas" with scenarios {
   with_tool(() => {
-    level = "piece\nU\nfloor\n{"{"#".repeat(40)}\n".repeat(39)}{"#".repeat(39)}G\nstart 0 0"
+    level = level_text("U", open_rows(40, 40))
     expect run_command("solutions - --list 2", input: level) == CommandResult {
       stdout: lines([
         "The level has 4,536,063,963,637,928,866,312 shortest solutions of 78 moves:",
@@ -180,7 +175,7 @@ test "solutions answers as solve does with no solution, or a start on the goal" 
 
 test "dead-ends lists the wrong turns, and maps the tiles that lead nowhere" with scenarios {
   with_tool(() => {
-    expect run_command("dead-ends -", input: "piece\nD\nfloor\n#####G#\n...#\n...#\nstart 1 0")
+    expect run_command("dead-ends -", input: level_text("D", ["#####G#", "...#", "...#"], "1 0"))
       == CommandResult {
         stdout: lines([
           "The piece can reach 8 positions, with 3 in 2 dead ends.",
@@ -196,7 +191,7 @@ test "dead-ends lists the wrong turns, and maps the tiles that lead nowhere" wit
         ]),
       }
 
-    unsolvable = "piece\nD\nfloor\n#G\nstart 0 0"
+    unsolvable = level_text("D", ["#G"])
     expect run_command("dead-ends -", input: unsolvable)
       == run_command("solve -", input: unsolvable)
   })
@@ -224,20 +219,20 @@ test "solve and dead-ends both say that there's no solution just when the model 
   seed: Int,
 ) {
   level = sample_level(seed)
-  var solved = List<u8>(), listed = List<u8>()
+  var solved = Printout {}, listed = Printout {}
   is_solvable = model.fewest_moves(level) is not none
-  expect solve(level, text => solved.extend(text)) == is_solvable
-  expect list_dead_ends(level, text => listed.extend(text)) == is_solvable
-  expect listed.starts_with("There's no solution") == not is_solvable
+  expect solve(level, text => solved.add(text)) == is_solvable
+  expect list_dead_ends(level, text => listed.add(text)) == is_solvable
+  expect listed.text().starts_with("There's no solution") == not is_solvable
   if not is_solvable { expect listed == solved }
 }
 
 test "the moves that solve prints win in the model, and are as few as can be" (seed: Int) {
   level = sample_level(seed)
   fewest = model.fewest_moves(level) else return
-  var printed = List<u8>()
-  expect solve(level, text => printed.extend(text))
-  (heading, letters) = (printed.utf8() else panic("it's text")).cut('\n')
+  var printed = Printout {}
+  expect solve(level, text => printed.add(text))
+  (heading, letters) = printed.text().cut('\n')
   moves = level_file.parse_moves(letters else "") else panic("they're moves")
   expect model.wins(level, moves) and moves.size == fewest
   if fewest > 0 {
@@ -247,7 +242,7 @@ test "the moves that solve prints win in the model, and are as few as can be" (s
 
 test "maps and pictures draw a fixed tile as +, unless a mark covers it" with scenarios {
   with_tool(() => {
-    corner = level_text("#E\n#.", ["+#.#+", "+##+G", "+++##"])
+    corner = level_text(ell_piece, ["+#.#+", "+##+G", "+++##"])
     expect run_command("solutions -", input: corner)
       == CommandResult { stdout: "The level has 1 shortest solution of 8 moves:\nSENESWNE\n" }
     expect run_command("replay - S --draw", input: corner) == CommandResult {
@@ -295,15 +290,15 @@ test "maps and pictures draw a fixed tile as +, unless a mark covers it" with sc
 
 // All that solve, solutions, dead-ends and replay print, and whether each one's answer is yes.
 fn play_answers(level: Level, moves: [Move]) -> Text {
-  var printed = List<u8>()
+  var printed = Printout {}
   are_yes = (
-    solve(level, text => printed.extend(text)),
-    list_solutions(level, 10, text => printed.extend(text)),
-    list_dead_ends(level, text => printed.extend(text)),
-    report.replay(level, moves, true, text => printed.extend(text)),
+    solve(level, text => printed.add(text)),
+    list_solutions(level, 10, text => printed.add(text)),
+    list_dead_ends(level, text => printed.add(text)),
+    report.replay(level, moves, true, text => printed.add(text)),
   )
 
-  "{printed.utf8_lossy()}{are_yes}"
+  "{printed.text()}{are_yes}"
 }
 
 test "in play, a + gives the answers that a # would" (seed: Int, moves: List<Move>) {
@@ -314,7 +309,7 @@ test "in play, a + gives the answers that a # would" (seed: Int, moves: List<Mov
 
 test "what generate prints is a level that replays, and that solve agrees with" with scenarios {
   with_tool(() => {
-    open_floor = "piece\n#E\n#.\nfloor\n{"#######\n".repeat(5)}######G\nstart 0 0"
+    open_floor = level_text(ell_piece, open_rows(7, 6))
     generated = run_command("generate - --seed 7 --max-moves 20", input: open_floor)
     expect generated.exit_code == 0 and generated.stderr == ""
     (_, some(solution)) = generated.stdout.trim().cut_last(' ') else panic("it ends with moves")
@@ -388,8 +383,8 @@ test "a seed gives the level that it always has" with scenarios {
 
 test "a seed gives the unique level that it always has" with scenarios {
   with_tool(() => {
-    given = tee_level(List.filled(7, "##########") + ["#########G"])
-    harder = tee_level([
+    given = level_text(tower_piece, open_rows(10, 8))
+    harder = level_text(tower_piece, [
       "###.##.##.",
       "##..##.#.#",
       "##.....#..",
@@ -416,12 +411,12 @@ test "generate prints no level if it has none that's harder" with scenarios {
       stderr: "oddblock: found no harder level within 1 move; this one takes 1 move\n",
     }
 
-    expect run_command("generate -", input: "piece\nD\nfloor\n#G\nstart 0 0") == CommandResult {
+    expect run_command("generate -", input: level_text("D", ["#G"])) == CommandResult {
       exit_code: 1,
       stderr: "oddblock: the level has no solution; solve shows where a goal could go\n",
     }
 
-    expect run_command("generate -", input: "piece\nD\nfloor\n####G\nstart 0 0") == CommandResult {
+    expect run_command("generate -", input: level_text("D", ["####G"])) == CommandResult {
       exit_code: 1,
       stderr: "oddblock: found no harder level; this one takes 4 moves{try_again}\n",
     }
@@ -430,13 +425,12 @@ test "generate prints no level if it has none that's harder" with scenarios {
   })
 }
 
-fn tee_level(rows: [Str]) -> Text { level_text("### .U.\n.#. ...", rows) }
-
 test "enforce closes the rivals of the given moves, whatever the level's own are" with scenarios {
   with_tool(() => {
     row = "##########"
-    given = tee_level([row, row, row, row, row, row, row, "#########G"])
-    enforced = tee_level([row, row, row, row, row, "#########.", "#########.", "#########G"])
+    given = level_text(tower_piece, open_rows(10, 8))
+    enforced =
+      level_text(tower_piece, [row, row, row, row, row, "#########.", "#########.", "#########G"])
     expect run_command("enforce - SEEESWSE", input: given + each("", "solution W"))
       == CommandResult {
         stdout: "// Removed 2 tiles. The only shortest solution has 8 moves.\n"
@@ -448,8 +442,8 @@ test "enforce closes the rivals of the given moves, whatever the level's own are
 test "enforce takes the level's own solution, even if there are shorter ones" with scenarios {
   with_tool(() => {
     solution = "solution ESWSENWNWSENE\n"
-    given = level_text("#E\n#.", ["######", "###G##", "######", "######", "######"])
-    enforced = level_text("#E\n#.", ["######", "###G#.", "####..", "###..#", "###.##"])
+    given = level_text(ell_piece, ["######", "###G##", "######", "######", "######"])
+    enforced = level_text(ell_piece, ["######", "###G#.", "####..", "###..#", "###.##"])
     expect run_command("enforce -", input: given + solution) == CommandResult {
       stdout: "// Removed 6 tiles. The only shortest solution has 13 moves.\n{enforced}{solution}",
     }
@@ -476,7 +470,7 @@ test "enforce prints a level without its comments, or the space around its piece
 
     expect run_command("enforce - 'senes wne'", input: given) == CommandResult {
       stdout: "// Removed 0 tiles. The only shortest solution has 8 moves.\n"
-        + level_text("#E\n#.", ["##.##", "####G", "#####"])
+        + level_text(ell_piece, ["##.##", "####G", "#####"])
         + "solution SENESWNE\n",
     }
   })
@@ -488,7 +482,7 @@ fn failed(message: Str) -> CommandResult {
 
 test "enforce refuses moves that don't win, as their replay ends" with scenarios {
   with_tool(() => {
-    expect run_command("enforce - SS", input: level_text("#E\n#.", ["##.##", "####G", "#####"]))
+    expect run_command("enforce - SS", input: level_text(ell_piece, ["##.##", "####G", "#####"]))
       == failed("The piece falls on move 2.")
     expect run_command("enforce ell EW")
       == failed("The marked face isn't on the goal after 2 moves.")
@@ -500,7 +494,7 @@ test "enforce refuses moves that don't win, as their replay ends" with scenarios
 test "enforce names a rival that the moves' own tiles allow" with scenarios {
   with_tool(() => {
     allows = "the tiles that these moves use allow another solution"
-    level = level_text("#E\n#.", ["######", "######", "######", "####G#", "######"], "2 2")
+    level = level_text(ell_piece, ["######", "######", "######", "####G#", "######"], "2 2")
     expect run_command("enforce - ENESSWNWSE", input: level)
       == failed("{allows}, of 10 moves: ENESWSENWS")
     expect run_command("enforce ell EWE") == failed("{allows}, of 1 move: E")
@@ -512,8 +506,10 @@ test "enforce names a rival that the moves' own tiles allow" with scenarios {
 test "enforce keeps the fixed tiles, and removes another in their place" with scenarios {
   with_tool(() => {
     row = "##########"
-    given = tee_level([row, row, row, row, row, "#########+", "########++", "########+G"])
-    enforced = tee_level([row, row, row, row, row, "####.####+", "########++", "########+G"])
+    given =
+      level_text(tower_piece, [row, row, row, row, row, "#########+", "########++", "########+G"])
+    enforced =
+      level_text(tower_piece, [row, row, row, row, row, "####.####+", "########++", "########+G"])
     expect run_command("enforce - SEEESWSE", input: given) == CommandResult {
       stdout: "// Removed 1 tile. The only shortest solution has 8 moves.\n"
         + "{enforced}solution SEEESWSE\n",
@@ -554,7 +550,8 @@ test "generate --unique prints a level with one shortest solution" with scenario
 
 test "generate --unique only closes the rivals, if the limit is the level's length" with scenarios {
   with_tool(() => {
-    given = level_text("#E\n#.", ["#######", "#######", "#######", "#######", "#######", "###G###"])
+    given =
+      level_text(ell_piece, ["#######", "#######", "#######", "#######", "#######", "###G###"])
     generated = run_command("generate - --unique --max-moves 9", input: given).stdout
     expect run_command("solutions -", input: generated).stdout
       .starts_with("The level has 1 shortest solution of 9 moves:")
@@ -591,7 +588,7 @@ test "generate --unique only closes the rivals, if a higher limit is no help" wi
 test "generate --unique prints no level if it has none that's harder" with scenarios {
   with_tool(() => {
     none_found = "found no harder level with one shortest solution"
-    corner = level_text("#E\n#.", ["##.##", "####G", "#####"])
+    corner = level_text(ell_piece, ["##.##", "####G", "#####"])
     expect run_command("generate - --unique --max-moves 8", input: corner)
       == failed("{none_found} within 8 moves; this one takes 8 moves")
     expect run_command("generate - --unique", input: level_text("D", ["G####"]))
@@ -607,7 +604,7 @@ test "generate suggests another try just if the limit leaves room for a harder l
     with scenarios {
   with_tool(() => {
     // This has 11 shortest solutions of 9 moves, and no tile that could be removed.
-    rivaled = level_text("#E\n#.", List.filled(5, "+++++++") + ["+++G+++"])
+    rivaled = level_text(ell_piece, List.filled(5, "+++++++") + ["+++G+++"])
     for (level, options, has_room) in [
       (rivaled, "--max-moves 9", false),
       (rivaled, "--max-moves 10", true),
@@ -624,10 +621,10 @@ test "generate suggests another try just if the limit leaves room for a harder l
 
 test "generate keeps the fixed tiles, with or without --unique" with scenarios {
   with_tool(() => {
-    given = level_text("#E\n#.", ["##+#", "G###", "####", "####"])
+    given = level_text(ell_piece, ["##+#", "G###", "####", "####"])
     expect run_command("generate - --max-moves 8", input: given) == CommandResult {
       stdout: "// Seed 1 removed 1 tile. The shortest solution has 8 moves, up from 4.\n"
-        + level_text("#E\n#.", ["##+#", "G###", "####", "##.#"])
+        + level_text(ell_piece, ["##+#", "G###", "####", "##.#"])
         + "solution SENWSENW\n",
     }
 
@@ -639,7 +636,7 @@ test "generate keeps the fixed tiles, with or without --unique" with scenarios {
           + "solution SENESWWNWSEEN\n",
       }
 
-    all_fixed = level_text("#E\n#.", ["++++", "G+++", "++++", "++++"])
+    all_fixed = level_text(ell_piece, ["++++", "G+++", "++++", "++++"])
     expect run_command("generate -", input: all_fixed)
       == failed("found no harder level; this one takes 4 moves{try_again}")
     expect run_command("generate - --unique", input: all_fixed) == failed(
@@ -689,7 +686,7 @@ test "layers that don't line up are refused, at the first line that's wrong" wit
     rule = "each row of the piece must show every layer, and every layer must be as wide as the "
       + "first, with exactly one space between layers; draw an empty square as ."
 
-    floor = List.filled(7, "##########") + ["#########G"]
+    floor = open_rows(10, 8)
     expect run_command("solve -", input: level_text("###  U\n.#. ...", floor))
       == refused("-:2: {rule}")
     expect run_command("solve -", input: level_text("### .U.\n.# ...", floor))
@@ -720,15 +717,10 @@ test "a reader that goes away ends the tool with 141" with scenarios {
 }
 
 test "a map that's far larger than its level is never held whole" {
-  level =
-    level_file.parse("piece\nD\nfloor\n{"#".repeat(200)}G\n{"#\n".repeat(200)}start 0 0").level
-  var total = 0, largest = 0
-  expect list_dead_ends(level, text => {
-    total += text.size
-    largest = max(largest, text.size)
-  })
-
-  expect total > 80_000 and largest < 1000
+  level = drawn_level("D", open_rows(201, 1) + List.filled(200, "#"))
+  var printed = Printout {}
+  expect list_dead_ends(level, text => printed.add(text))
+  expect printed.text().size > 80_000 and printed.pieces.all(text => text.size < 1000)
 }
 
 // What these print can grow with the square of the level's size, but one line can't.
@@ -737,10 +729,10 @@ test "solve, solutions, dead-ends and replay print a line at a time" (
   moves: List<Move>,
 ) {
   level = sample_level(seed)
-  var pieces = List<List<u8>>()
-  _ = solve(level, text => pieces.push(text))
-  _ = list_solutions(level, 10, text => pieces.push(text))
-  _ = list_dead_ends(level, text => pieces.push(text))
-  _ = report.replay(level, moves, true, text => pieces.push(text))
-  expect pieces.all(text => text.find('\n') == text.size - 1)
+  var printed = Printout {}
+  _ = solve(level, text => printed.add(text))
+  _ = list_solutions(level, 10, text => printed.add(text))
+  _ = list_dead_ends(level, text => printed.add(text))
+  _ = report.replay(level, moves, true, text => printed.add(text))
+  expect printed.pieces.all(text => text.find('\n') == text.size - 1)
 }

@@ -1,17 +1,17 @@
-import ./level_file
+import ./helpers { drawn_level }
 import ./model
 import ./samples { sample_level }
 
 test "orientations that look alike are one position" {
   // A die's mark can face six ways on each of nine tiles, however the die is spun about the mark.
-  level = level_file.parse("piece\nU\nfloor\n###.G\n###\n###\nstart 0 0").level
+  level = drawn_level("U", ["###.G", "###", "###"])
   maze = explore(level)
   expect maze.positions.size == 54
   expect maze.landings(level).size == 9
 }
 
 test "a mark that hangs over a gap hasn't landed" {
-  level = level_file.parse("piece\n##D\nfloor\n#G\nstart 0 0").level
+  level = drawn_level("##D", ["#G"])
   expect explore(level).landings(level).is_empty()
 }
 

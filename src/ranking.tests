@@ -1,16 +1,13 @@
-import ./level_file
+import ./helpers { drawn_level }
 import ./maze { explore }
 import ./samples { sample_level }
 
-fn ranks_of(floor: Str, start_at: Str) -> List<Int?> {
-  level = level_file.parse("piece\nD\nfloor\n{floor}\nstart {start_at}").level
-  rank(level, explore(level))
-}
+fn ranks_of(level: Level) -> List<Int?> { rank(level, explore(level)) }
 
 test "a corridor climbs to its goal, and a side passage has no rank" {
-  expect ranks_of("G", "0 0") == [1]
-  expect ranks_of("####G", "0 0") == [0, 1, 2, 3, 5]
-  expect ranks_of("#####G", "1 0").map(found => found is not none)
+  expect ranks_of(drawn_level("D", ["G"])) == [1]
+  expect ranks_of(drawn_level("D", ["####G"])) == [0, 1, 2, 3, 5]
+  expect ranks_of(drawn_level("D", ["#####G"], "1 0")).map(found => found is not none)
     == [true, true, false, true, true, true]
 }
 

@@ -1,11 +1,12 @@
 import random
+import ./helpers { Printout, ell_piece, level_text }
 import ./maze { explore }
 import ./model
 import ./samples { each_sample, sample_level }
 import ./space { Cube, Side }
 
 test "the check on a generated level refuses a text that's any other level, or none" {
-  text = "piece\n#E\n#.\nfloor\n##G#\n####\nstart 0 0\nsolution E\n"
+  text = level_text(ell_piece, ["##G#", "####"]) + "solution E\n"
   file = level_file.parse(text)
   expect reads_as(text, file)
 
@@ -79,9 +80,9 @@ test "a replay shows each of the model's positions, and ends as the model does" 
 
   // Nothing is played after a fall.
   given = if has_fallen { moves + [moves[0]] } else { moves }
-  var printed = List<u8>()
-  is_won = replay(level, given, false, text => printed.extend(text))
-  lines = (printed.utf8() else panic("it's text")).lines()
+  var printed = Printout {}
+  is_won = replay(level, given, false, text => printed.add(text))
+  lines = printed.lines()
   expect lines.size == blocks.size + 1
   for at, block in blocks { expect_shown(lines[at], level, moves[..at], block) }
 
@@ -146,9 +147,9 @@ test "each picture shows the model's piece, in one frame that holds it and the f
     }
   }
 
-  var printed = List<u8>()
-  _ = replay(level, given, true, text => printed.extend(text))
-  lines = (printed.utf8() else panic("it's text")).lines()
+  var printed = Printout {}
+  _ = replay(level, given, true, text => printed.add(text))
+  lines = printed.lines()
   expect lines.filter(line => line.starts_with(" ")).join("\n") == rows.join("\n")
 }
 
@@ -156,9 +157,9 @@ test "with no solution, the map stars just the tiles where the model's mark land
   level = each_sample(seed)
   if model.fewest_moves(level) is not none { return }
   marks = model.distances(level).keys().map(block => block.mark)
-  var printed = List<u8>()
-  no_solution(level, explore(level), text => printed.extend(text))
-  lines = (printed.utf8() else panic("it's text")).lines()
+  var printed = Printout {}
+  no_solution(level, explore(level), text => printed.add(text))
+  lines = printed.lines()
   expect lines[0].contains("can reach {marks.size.with_noun("position", "positions")}, ")
   for y, row in level.floor.rows {
     for x, square in row {

@@ -1,9 +1,9 @@
-import ./level_file
+import ./helpers { drawn_level }
 import ./maze { explore }
 
 // A die in a corridor. Position 0 is the start, 2 is a step west of it, and 5 is home.
 fn accepts(reasons: [Reason]) -> Bool {
-  level = level_file.parse("piece\nD\nfloor\n#####G\nstart 1 0").level
+  level = drawn_level("D", ["#####G"], "1 0")
   are_right(level, explore(level), reasons)
 }
 

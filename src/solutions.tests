@@ -1,4 +1,4 @@
-import ./level_file
+import ./helpers { drawn_level, open_rows }
 import ./model
 import ./samples { sample_level }
 
@@ -21,10 +21,7 @@ test "the samples have levels with one shortest solution, and with several" {
   expect counts.count(count => count is some(many) and many > 1) >= 20
 }
 
-fn wide_floor() -> Level {
-  floor = "{"{"#".repeat(40)}\n".repeat(39)}{"#".repeat(39)}G\n"
-  level_file.parse("piece\nU\nfloor\n{floor}start 0 0").level
-}
+fn wide_floor() -> Level { drawn_level("U", open_rows(40, 40)) }
 
 test "a count that no Int holds is exact" {
   expect find(wide_floor())?.count.decimal() == "4536063963637928866312"

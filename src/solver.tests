@@ -1,9 +1,9 @@
-import ./level_file
+import ./helpers { drawn_level }
 import ./model
 import ./samples { sample_level }
 
 test "a die needs a detour to land its mark on the next tile" {
-  level = level_file.parse("piece\nU\nfloor\n###\n#G#\n###\nstart 0 1").level
+  level = drawn_level("U", ["###", "#G#", "###"], "0 1")
   moves = shortest_solution(level) else panic("it has a solution")
   expect moves.size == model.fewest_moves(level)
   expect level.replay(moves) == :home
