@@ -11,6 +11,126 @@ fn with_tool(scene: fn()) {
   scenarios.run(main, autostart: false, files: [("ell", ell)], scene)
 }
 
+fn failed(message: Str) -> CommandResult {
+  CommandResult { exit_code: 1, stderr: "oddblock: {message}\n" }
+}
+
+fn refused(message: Str) -> CommandResult {
+  CommandResult { exit_code: 2, stderr: "oddblock: {message}\n" }
+}
+
+// Expects a printed level to be the given file with only # tiles removed, as many as it says, and
+// returns that number.
+fn expect_cut_from(given: Str, printed: Str) -> Int {
+  (comment, some(rest)) = printed.cut('\n') else panic("it begins with a comment")
+  (drawn, _) = rest.cut_text("solution")
+  expect drawn.size == given.size
+  changed = List.filled_by(given.size, at => at).filter(at => drawn[at] != given[at])
+  floor_begins = given.find_bytes("floor") else panic("it has a floor")
+  expect changed.all(at => at > floor_begins and given[at] == '#' and drawn[at] == '.')
+  expect comment.lower_ascii().contains("removed {changed.size.with_noun("tile", "tiles")}. ")
+  changed.size
+}
+
+// ## solve
+
+test "solve prints a shortest solution, or says that there's none" with scenarios {
+  with_tool(() => {
+    expect run_command("solve ell")
+      == CommandResult { stdout: "The shortest solution has 1 move:\nE\n" }
+    expect run_command("solve -", input: level_text("D", ["G"]))
+      == CommandResult { stdout: "The marked face starts on the goal.\n" }
+    expect run_command("solve -", input: level_text("D", ["#G"])) == CommandResult {
+      exit_code: 1,
+      stdout: lines([
+        "There's no solution. The piece can reach 2 positions, and its mark lands only on *:",
+        "  * G",
+      ]),
+    }
+
+    expect run_command("solve -", input: level_text("U", ["G"])).stdout
+      == "There's no solution. The piece can reach 1 position, and its mark lands on no tile.\n"
+  })
+}
+
+test "solve reads CR LF, and pays no heed to the level's own solution" with scenarios {
+  with_tool(() => {
+    level = "// The corner.\n{level_text(ell_piece, ["##.##", "####G", "#####"])}solution WWW\n"
+    expect run_command("solve -", input: level.replace("\n", "\r\n"))
+      == CommandResult { stdout: "The shortest solution has 8 moves:\nSENESWNE\n" }
+  })
+}
+
+test "the moves that solve prints win in the model, and are as few as can be" (seed: Int) {
+  level = sample_level(seed)
+  fewest = model.fewest_moves(level) else return
+  var printed = Printout {}
+  expect solve(level, text => printed.add(text))
+  (heading, letters) = printed.text().cut('\n')
+  moves = level_file.parse_moves(letters else "") else panic("they're moves")
+  expect model.wins(level, moves) and moves.size == fewest
+  if fewest > 0 {
+    expect heading.ends_with(" has {fewest.with_noun("move", "moves")}:")
+  }
+}
+
+// ## solutions
+
+test "solutions counts them all, and lists the first few" with scenarios {
+  with_tool(() => {
+    level =
+      level_text(ell_piece, ["#######", "#######", "#######", "#######", "#######", "###G###"])
+    first_ten = lines([
+      "The level has 11 shortest solutions of 9 moves:",
+      "EEEESWSWS",
+      "EEESWSWSE",
+      "EESSSWNES",
+      "EESWSWSEE",
+      "ESEEESWSW",
+      "ESENWSSSE",
+      "ESWNEESWS",
+      "ESWSEENWS",
+      "SEENESWWS",
+      "SSEESWNES",
+    ])
+
+    expect run_command("solutions -", input: level)
+      == CommandResult { stdout: "{first_ten}and 1 more\n" }
+    for most in [11, 12, Int.max_value()] {
+      expect run_command("solutions - --list {most}", input: level)
+        == CommandResult { stdout: "{first_ten}SSENESWSE\n" }
+    }
+
+    expect run_command("solutions ell")
+      == CommandResult { stdout: "The level has 1 shortest solution of 1 move:\nE\n" }
+    expect run_command("solutions ell --list 0").exit_code == 2
+  })
+}
+
+test "solutions writes large counts with commas" with scenarios {
+  with_tool(() => {
+    level = level_text("U", open_rows(40, 40))
+    expect run_command("solutions - --list 2", input: level) == CommandResult {
+      stdout: lines([
+        "The level has 4,536,063,963,637,928,866,312 shortest solutions of 78 moves:",
+        "{"E".repeat(37)}SSSESE{"S".repeat(35)}",
+        "{"E".repeat(37)}SSSESSSE{"S".repeat(33)}",
+        "and 4,536,063,963,637,928,866,310 more",
+      ]),
+    }
+  })
+}
+
+test "solutions answers as solve does with no solution, or a start on the goal" with scenarios {
+  with_tool(() => {
+    for level in [level_text("D", ["#G"]), level_text("U", ["G"]), level_text("D", ["G####"])] {
+      expect run_command("solutions -", input: level) == run_command("solve -", input: level)
+    }
+  })
+}
+
+// ## replay
+
 test "replay follows position, orientation and support" with scenarios {
   with_tool(() => {
     expect run_command("replay ell E --draw") == CommandResult {
@@ -93,85 +213,7 @@ test "replay shows a fall with the center over the edge of a tile" with scenario
   })
 }
 
-test "solve prints a shortest solution, or says that there's none" with scenarios {
-  with_tool(() => {
-    expect run_command("solve ell")
-      == CommandResult { stdout: "The shortest solution has 1 move:\nE\n" }
-    expect run_command("solve -", input: level_text("D", ["G"]))
-      == CommandResult { stdout: "The marked face starts on the goal.\n" }
-    expect run_command("solve -", input: level_text("D", ["#G"])) == CommandResult {
-      exit_code: 1,
-      stdout: lines([
-        "There's no solution. The piece can reach 2 positions, and its mark lands only on *:",
-        "  * G",
-      ]),
-    }
-
-    expect run_command("solve -", input: level_text("U", ["G"])).stdout
-      == "There's no solution. The piece can reach 1 position, and its mark lands on no tile.\n"
-  })
-}
-
-test "solve reads CR LF, and pays no heed to the level's own solution" with scenarios {
-  with_tool(() => {
-    level = "// The corner.\n{level_text(ell_piece, ["##.##", "####G", "#####"])}solution WWW\n"
-    expect run_command("solve -", input: level.replace("\n", "\r\n"))
-      == CommandResult { stdout: "The shortest solution has 8 moves:\nSENESWNE\n" }
-  })
-}
-
-test "solutions counts them all, and lists the first few" with scenarios {
-  with_tool(() => {
-    level =
-      level_text(ell_piece, ["#######", "#######", "#######", "#######", "#######", "###G###"])
-    first_ten = lines([
-      "The level has 11 shortest solutions of 9 moves:",
-      "EEEESWSWS",
-      "EEESWSWSE",
-      "EESSSWNES",
-      "EESWSWSEE",
-      "ESEEESWSW",
-      "ESENWSSSE",
-      "ESWNEESWS",
-      "ESWSEENWS",
-      "SEENESWWS",
-      "SSEESWNES",
-    ])
-
-    expect run_command("solutions -", input: level)
-      == CommandResult { stdout: "{first_ten}and 1 more\n" }
-    for most in [11, 12, Int.max_value()] {
-      expect run_command("solutions - --list {most}", input: level)
-        == CommandResult { stdout: "{first_ten}SSENESWSE\n" }
-    }
-
-    expect run_command("solutions ell")
-      == CommandResult { stdout: "The level has 1 shortest solution of 1 move:\nE\n" }
-    expect run_command("solutions ell --list 0").exit_code == 2
-  })
-}
-
-test "solutions writes large counts with commas" with scenarios {
-  with_tool(() => {
-    level = level_text("U", open_rows(40, 40))
-    expect run_command("solutions - --list 2", input: level) == CommandResult {
-      stdout: lines([
-        "The level has 4,536,063,963,637,928,866,312 shortest solutions of 78 moves:",
-        "{"E".repeat(37)}SSSESE{"S".repeat(35)}",
-        "{"E".repeat(37)}SSSESSSE{"S".repeat(33)}",
-        "and 4,536,063,963,637,928,866,310 more",
-      ]),
-    }
-  })
-}
-
-test "solutions answers as solve does with no solution, or a start on the goal" with scenarios {
-  with_tool(() => {
-    for level in [level_text("D", ["#G"]), level_text("U", ["G"]), level_text("D", ["G####"])] {
-      expect run_command("solutions -", input: level) == run_command("solve -", input: level)
-    }
-  })
-}
+// ## dead-ends
 
 test "dead-ends lists the wrong turns, and maps the tiles that lead nowhere" with scenarios {
   with_tool(() => {
@@ -227,18 +269,7 @@ test "solve and dead-ends both say that there's no solution just when the model 
   if not is_solvable { expect listed == solved }
 }
 
-test "the moves that solve prints win in the model, and are as few as can be" (seed: Int) {
-  level = sample_level(seed)
-  fewest = model.fewest_moves(level) else return
-  var printed = Printout {}
-  expect solve(level, text => printed.add(text))
-  (heading, letters) = printed.text().cut('\n')
-  moves = level_file.parse_moves(letters else "") else panic("they're moves")
-  expect model.wins(level, moves) and moves.size == fewest
-  if fewest > 0 {
-    expect heading.ends_with(" has {fewest.with_noun("move", "moves")}:")
-  }
-}
+// ## All four of those
 
 test "maps and pictures draw a fixed tile as +, unless a mark covers it" with scenarios {
   with_tool(() => {
@@ -307,6 +338,31 @@ test "in play, a + gives the answers that a # would" (seed: Int, moves: List<Mov
     == play_answers(level_file.parse(given.replace("+", "#")).level, moves)
 }
 
+test "a map that's far larger than its level is never held whole" {
+  level = drawn_level("D", open_rows(201, 1) + List.filled(200, "#"))
+  var printed = Printout {}
+  expect list_dead_ends(level, text => printed.add(text))
+  expect printed.text().size > 80_000 and printed.pieces.all(text => text.size < 1000)
+}
+
+// What these print can grow with the square of the level's size, but one line can't.
+test "solve, solutions, dead-ends and replay print a line at a time" (
+  seed: Int,
+  moves: List<Move>,
+) {
+  level = sample_level(seed)
+  var printed = Printout {}
+  _ = solve(level, text => printed.add(text))
+  _ = list_solutions(level, 10, text => printed.add(text))
+  _ = list_dead_ends(level, text => printed.add(text))
+  _ = report.replay(level, moves, true, text => printed.add(text))
+  expect printed.pieces.all(text => text.find('\n') == text.size - 1)
+}
+
+// ## generate
+
+const try_again = "; another --seed or more --rounds may find one"
+
 test "what generate prints is a level that replays, and that solve agrees with" with scenarios {
   with_tool(() => {
     open_floor = level_text(ell_piece, open_rows(7, 6))
@@ -319,23 +375,6 @@ test "what generate prints is a level that replays, and that solve agrees with" 
   })
 }
 
-// Expects the two files to differ only where a # of the floor has become a gap.
-fn count_removed(given: Str, drawn: Str) -> Int {
-  expect drawn.size == given.size
-  changed = List.filled_by(given.size, at => at).filter(at => drawn[at] != given[at])
-  floor_begins = given.find_bytes("floor") else panic("it has a floor")
-  expect changed.all(at => at > floor_begins and given[at] == '#' and drawn[at] == '.')
-  changed.size
-}
-
-// Expects a printed level to be the given file with only # tiles removed, as many as it says.
-fn expect_cut_from(given: Str, printed: Str) {
-  (comment, some(rest)) = printed.cut('\n') else panic("it begins with a comment")
-  (drawn, _) = rest.cut_text("solution")
-  expect comment.lower_ascii()
-    .contains("removed {count_removed(given, drawn).with_noun("tile", "tiles")}. ")
-}
-
 test "generate prints the given file, with only tiles removed and a solution added" (
   sample: Int,
   seed: Int,
@@ -343,16 +382,13 @@ test "generate prints the given file, with only tiles removed and a solution add
   given = LevelFile { level: each_sample(sample), solution: none }.text()
   level = level_file.parse(given).level
   printed = generate(level, GenerateOptions { seed, rounds: 2, max_moves: none }) catch _ { return }
+  removed = expect_cut_from(given, printed)
 
-  (comment, some(rest)) = printed.cut('\n') else panic("it begins with a comment")
-  (drawn, some(letters)) = rest.cut_text("solution ") else panic("it ends with a solution")
-  removed = count_removed(given, drawn)
-
-  harder = level_file.parse(printed).level
-  moves = level_file.parse_moves(letters) else panic("they're moves")
+  LevelFile { level: harder, solution } = level_file.parse(printed)
+  moves = solution else panic("it ends with a solution")
   before = model.fewest_moves(level) else panic("it has a solution")
   expect model.wins(harder, moves) and model.fewest_moves(harder) == moves.size
-  expect comment
+  expect printed.lines()[0]
     == "// Seed {seed} removed {removed.with_noun("tile", "tiles")}. "
       + "The shortest solution has {moves.size} moves, up from {before}."
 }
@@ -370,14 +406,85 @@ test "generate finds a harder level that needs two tiles removed" with scenarios
 
 test "a seed gives the level that it always has" with scenarios {
   with_tool(() => {
-    open = "##+++++++#"
+    whole = "##+++++++#"
     cut = "#.+++++++#"
-    given = level_text("U", ["##########", open, open, open, "##+++G+++#", open, open, open])
+    given = level_text("U", ["##########", whole, whole, whole, "##+++G+++#", whole, whole, whole])
     expect run_command("generate - --seed 2", input: given) == CommandResult {
       stdout: "// Seed 2 removed 6 tiles. The shortest solution has 13 moves, up from 9.\n"
-        + level_text("U", ["##.#######", cut, cut, cut, "#.+++G+++#", cut, open, open])
+        + level_text("U", ["##.#######", cut, cut, cut, "#.+++G+++#", cut, whole, whole])
         + "solution SSSSSSEENEEEN\n",
     }
+  })
+}
+
+test "generate prints no level if it has none that's harder" with scenarios {
+  with_tool(() => {
+    expect run_command("generate ell --max-moves 1")
+      == failed("found no harder level within 1 move; this one takes 1 move")
+    expect run_command("generate -", input: level_text("D", ["#G"]))
+      == failed("the level has no solution; solve shows where a goal could go")
+    expect run_command("generate -", input: level_text("D", ["####G"]))
+      == failed("found no harder level; this one takes 4 moves{try_again}")
+    expect run_command("generate ell --rounds 0").exit_code == 2
+  })
+}
+
+test "generate suggests another try just if the limit leaves room for a harder level"
+    with scenarios {
+  with_tool(() => {
+    // This has 11 shortest solutions of 9 moves, and no tile that could be removed.
+    rivaled = level_text(ell_piece, List.filled(5, "+++++++") + ["+++G+++"])
+    for (level, options, has_room) in [
+      (rivaled, "--max-moves 9", false),
+      (rivaled, "--max-moves 10", true),
+      (rivaled, "--max-moves 8 --unique", false),
+      (rivaled, "--max-moves 9 --unique", true),
+      (level_text("D", ["####G"]), "--max-moves 4 --unique", false),
+      (level_text("D", ["####G"]), "--max-moves 5 --unique", true),
+    ] {
+      result = run_command("generate - {options}", input: level)
+      expect result.exit_code == 1 and result.stderr.ends_with("{try_again}\n") == has_room
+    }
+  })
+}
+
+test "generate keeps the fixed tiles, with or without --unique" with scenarios {
+  with_tool(() => {
+    given = level_text(ell_piece, ["##+#", "G###", "####", "####"])
+    expect run_command("generate - --max-moves 8", input: given) == CommandResult {
+      stdout: "// Seed 1 removed 1 tile. The shortest solution has 8 moves, up from 4.\n"
+        + level_text(ell_piece, ["##+#", "G###", "####", "##.#"])
+        + "solution SENWSENW\n",
+    }
+
+    with_rivals = level_text("#U\n#.", [".####", "##+G#", "#####"])
+    expect run_command("generate - --unique --seed 4 --max-moves 13", input: with_rivals)
+      == CommandResult {
+        stdout: "// Seed 4 removed 1 tile. The only shortest solution has 13 moves.\n"
+          + level_text("#U\n#.", [".#.##", "##+G#", "#####"])
+          + "solution SENESWWNWSEEN\n",
+      }
+
+    all_fixed = level_text(ell_piece, ["++++", "G+++", "++++", "++++"])
+    expect run_command("generate -", input: all_fixed)
+      == failed("found no harder level; this one takes 4 moves{try_again}")
+    expect run_command("generate - --unique", input: all_fixed) == failed(
+      "found no harder level with one shortest solution; this one takes 4 moves{try_again}"
+    )
+  })
+}
+
+// ## generate --unique
+
+test "generate --unique prints a level with one shortest solution" with scenarios {
+  with_tool(() => {
+    given = level_text("#E", ["####", "#.##", "G###", "###."])
+    expect run_command("generate - --unique --seed 7 --max-moves 11", input: given)
+      == CommandResult {
+        stdout: "// Seed 7 removed 1 tile. The only shortest solution has 11 moves.\n"
+          + level_text("#E", ["####", "..##", "G###", "###."])
+          + "solution ESSWNENESWW\n",
+      }
   })
 }
 
@@ -402,28 +509,66 @@ test "a seed gives the unique level that it always has" with scenarios {
   })
 }
 
-const try_again = "; another --seed or more --rounds may find one"
+test "generate --unique prints the given file, with only # tiles removed" (sample: Int, seed: Int) {
+  given = LevelFile { level: each_sample(sample), solution: none }.text()
+  options = GenerateOptions { seed, rounds: 2, max_moves: none }
+  printed = generate_unique(level_file.parse(given).level, options) catch _ { return }
+  _ = expect_cut_from(given, printed)
+}
 
-test "generate prints no level if it has none that's harder" with scenarios {
+test "generate --unique only closes the rivals, if the limit is the level's length" with scenarios {
   with_tool(() => {
-    expect run_command("generate ell --max-moves 1") == CommandResult {
-      exit_code: 1,
-      stderr: "oddblock: found no harder level within 1 move; this one takes 1 move\n",
-    }
-
-    expect run_command("generate -", input: level_text("D", ["#G"])) == CommandResult {
-      exit_code: 1,
-      stderr: "oddblock: the level has no solution; solve shows where a goal could go\n",
-    }
-
-    expect run_command("generate -", input: level_text("D", ["####G"])) == CommandResult {
-      exit_code: 1,
-      stderr: "oddblock: found no harder level; this one takes 4 moves{try_again}\n",
-    }
-
-    expect run_command("generate ell --rounds 0").exit_code == 2
+    given =
+      level_text(ell_piece, ["#######", "#######", "#######", "#######", "#######", "###G###"])
+    generated = run_command("generate - --unique --max-moves 9", input: given).stdout
+    expect run_command("solutions -", input: generated).stdout
+      .starts_with("The level has 1 shortest solution of 9 moves:")
+    expect run_command("generate - --unique --max-moves 8", input: given).exit_code == 1
   })
 }
+
+test "generate --unique only closes the rivals, if it finds nothing longer" with scenarios {
+  with_tool(() => {
+    rows = ["#+++##", "#+++##", "++G#+", "##+++#", "##++##", "++##+#+", "#++####"]
+    generated = run_command("generate - --unique", input: level_text("U", rows, "1 2"))
+    expect generated.stdout.contains("The only shortest solution has 5 moves.")
+
+    given = level_text("E", ["+++#", "#+G+", "#.++", "#+#+", "+#++"], "2 4")
+    expect run_command("generate - --unique", input: given) == CommandResult {
+      stdout: "// Seed 1 removed 2 tiles. The only shortest solution has 7 moves.\n"
+        + level_text("E", ["+++.", "#+G+", "#.++", "#+#+", "+.++"], "2 4")
+        + "solution NNNESWN\n",
+    }
+  })
+}
+
+test "generate --unique only closes the rivals, if a higher limit is no help" with scenarios {
+  with_tool(() => {
+    given = level_text("N", ["++#+#+", "++#+++", "+.+G##", "##++#+", "++#+++", "++++++"], "2 1")
+    expect run_command("generate - --unique --max-moves 20", input: given) == CommandResult {
+      stdout: "// Seed 1 removed 4 tiles. The only shortest solution has 6 moves.\n"
+        + level_text("N", ["++.+.+", "++#+++", "+.+G#.", "##++.+", "++#+++", "++++++"], "2 1")
+        + "solution SEENWS\n",
+    }
+  })
+}
+
+test "generate --unique prints no level if it has none that's harder" with scenarios {
+  with_tool(() => {
+    none_found = "found no harder level with one shortest solution"
+    corner = level_text(ell_piece, ["##.##", "####G", "#####"])
+    expect run_command("generate - --unique --max-moves 8", input: corner)
+      == failed("{none_found} within 8 moves; this one takes 8 moves")
+    expect run_command("generate - --unique", input: level_text("D", ["G####"]))
+      == failed("{none_found}; this one takes 0 moves{try_again}")
+
+    unsolvable = level_text("D", ["#G"])
+    expect run_command("generate - --unique", input: unsolvable)
+      == run_command("generate -", input: unsolvable)
+  })
+}
+
+// ## enforce
 
 test "enforce closes the rivals of the given moves, whatever the level's own are" with scenarios {
   with_tool(() => {
@@ -474,10 +619,6 @@ test "enforce prints a level without its comments, or the space around its piece
         + "solution SENESWNE\n",
     }
   })
-}
-
-fn failed(message: Str) -> CommandResult {
-  CommandResult { exit_code: 1, stderr: "oddblock: {message}\n" }
 }
 
 test "enforce refuses moves that don't win, as their replay ends" with scenarios {
@@ -533,134 +674,16 @@ test "enforce prints the given file, with only # tiles removed" (seed: Int) {
   level = level_file.parse(given).level
   moves = solver.shortest_solution(level) else return
   printed = enforce(level, moves) catch _ { return }
-  expect_cut_from(given, printed)
+  _ = expect_cut_from(given, printed)
 }
 
-test "generate --unique prints a level with one shortest solution" with scenarios {
-  with_tool(() => {
-    given = level_text("#E", ["####", "#.##", "G###", "###."])
-    expect run_command("generate - --unique --seed 7 --max-moves 11", input: given)
-      == CommandResult {
-        stdout: "// Seed 7 removed 1 tile. The only shortest solution has 11 moves.\n"
-          + level_text("#E", ["####", "..##", "G###", "###."])
-          + "solution ESSWNENESWW\n",
-      }
-  })
-}
-
-test "generate --unique only closes the rivals, if the limit is the level's length" with scenarios {
-  with_tool(() => {
-    given =
-      level_text(ell_piece, ["#######", "#######", "#######", "#######", "#######", "###G###"])
-    generated = run_command("generate - --unique --max-moves 9", input: given).stdout
-    expect run_command("solutions -", input: generated).stdout
-      .starts_with("The level has 1 shortest solution of 9 moves:")
-    expect run_command("generate - --unique --max-moves 8", input: given).exit_code == 1
-  })
-}
-
-test "generate --unique only closes the rivals, if it finds nothing longer" with scenarios {
-  with_tool(() => {
-    rows = ["#+++##", "#+++##", "++G#+", "##+++#", "##++##", "++##+#+", "#++####"]
-    generated = run_command("generate - --unique", input: level_text("U", rows, "1 2"))
-    expect generated.stdout.contains("The only shortest solution has 5 moves.")
-
-    given = level_text("E", ["+++#", "#+G+", "#.++", "#+#+", "+#++"], "2 4")
-    expect run_command("generate - --unique", input: given) == CommandResult {
-      stdout: "// Seed 1 removed 2 tiles. The only shortest solution has 7 moves.\n"
-        + level_text("E", ["+++.", "#+G+", "#.++", "#+#+", "+.++"], "2 4")
-        + "solution NNNESWN\n",
-    }
-  })
-}
-
-test "generate --unique only closes the rivals, if a higher limit is no help" with scenarios {
-  with_tool(() => {
-    given = level_text("N", ["++#+#+", "++#+++", "+.+G##", "##++#+", "++#+++", "++++++"], "2 1")
-    expect run_command("generate - --unique --max-moves 20", input: given) == CommandResult {
-      stdout: "// Seed 1 removed 4 tiles. The only shortest solution has 6 moves.\n"
-        + level_text("N", ["++.+.+", "++#+++", "+.+G#.", "##++.+", "++#+++", "++++++"], "2 1")
-        + "solution SEENWS\n",
-    }
-  })
-}
-
-test "generate --unique prints no level if it has none that's harder" with scenarios {
-  with_tool(() => {
-    none_found = "found no harder level with one shortest solution"
-    corner = level_text(ell_piece, ["##.##", "####G", "#####"])
-    expect run_command("generate - --unique --max-moves 8", input: corner)
-      == failed("{none_found} within 8 moves; this one takes 8 moves")
-    expect run_command("generate - --unique", input: level_text("D", ["G####"]))
-      == failed("{none_found}; this one takes 0 moves{try_again}")
-
-    unsolvable = level_text("D", ["#G"])
-    expect run_command("generate - --unique", input: unsolvable)
-      == run_command("generate -", input: unsolvable)
-  })
-}
-
-test "generate suggests another try just if the limit leaves room for a harder level"
-    with scenarios {
-  with_tool(() => {
-    // This has 11 shortest solutions of 9 moves, and no tile that could be removed.
-    rivaled = level_text(ell_piece, List.filled(5, "+++++++") + ["+++G+++"])
-    for (level, options, has_room) in [
-      (rivaled, "--max-moves 9", false),
-      (rivaled, "--max-moves 10", true),
-      (rivaled, "--max-moves 8 --unique", false),
-      (rivaled, "--max-moves 9 --unique", true),
-      (level_text("D", ["####G"]), "--max-moves 4 --unique", false),
-      (level_text("D", ["####G"]), "--max-moves 5 --unique", true),
-    ] {
-      result = run_command("generate - {options}", input: level)
-      expect result.exit_code == 1 and result.stderr.ends_with("{try_again}\n") == has_room
-    }
-  })
-}
-
-test "generate keeps the fixed tiles, with or without --unique" with scenarios {
-  with_tool(() => {
-    given = level_text(ell_piece, ["##+#", "G###", "####", "####"])
-    expect run_command("generate - --max-moves 8", input: given) == CommandResult {
-      stdout: "// Seed 1 removed 1 tile. The shortest solution has 8 moves, up from 4.\n"
-        + level_text(ell_piece, ["##+#", "G###", "####", "##.#"])
-        + "solution SENWSENW\n",
-    }
-
-    with_rivals = level_text("#U\n#.", [".####", "##+G#", "#####"])
-    expect run_command("generate - --unique --seed 4 --max-moves 13", input: with_rivals)
-      == CommandResult {
-        stdout: "// Seed 4 removed 1 tile. The only shortest solution has 13 moves.\n"
-          + level_text("#U\n#.", [".#.##", "##+G#", "#####"])
-          + "solution SENESWWNWSEEN\n",
-      }
-
-    all_fixed = level_text(ell_piece, ["++++", "G+++", "++++", "++++"])
-    expect run_command("generate -", input: all_fixed)
-      == failed("found no harder level; this one takes 4 moves{try_again}")
-    expect run_command("generate - --unique", input: all_fixed) == failed(
-      "found no harder level with one shortest solution; this one takes 4 moves{try_again}"
-    )
-  })
-}
-
-test "generate --unique prints the given file, with only # tiles removed" (sample: Int, seed: Int) {
-  given = LevelFile { level: each_sample(sample), solution: none }.text()
-  options = GenerateOptions { seed, rounds: 2, max_moves: none }
-  printed = generate_unique(level_file.parse(given).level, options) catch _ { return }
-  expect_cut_from(given, printed)
-}
+// ## The command line, input and output
 
 test "the help shows solutions, enforce and --unique" with scenarios {
   with_tool(() => {
     help = run_command("--help").stdout
     expect ["solutions LEVEL", "enforce LEVEL [MOVES]", "--unique"].all(text => help.contains(text))
   })
-}
-
-fn refused(message: Str) -> CommandResult {
-  CommandResult { exit_code: 2, stderr: "oddblock: {message}\n" }
 }
 
 test "bad input is refused with exit code 2" with scenarios {
@@ -714,25 +737,4 @@ test "a reader that goes away ends the tool with 141" with scenarios {
     process.close_output()
     expect process.wait_for_exit(1m) == 141
   })
-}
-
-test "a map that's far larger than its level is never held whole" {
-  level = drawn_level("D", open_rows(201, 1) + List.filled(200, "#"))
-  var printed = Printout {}
-  expect list_dead_ends(level, text => printed.add(text))
-  expect printed.text().size > 80_000 and printed.pieces.all(text => text.size < 1000)
-}
-
-// What these print can grow with the square of the level's size, but one line can't.
-test "solve, solutions, dead-ends and replay print a line at a time" (
-  seed: Int,
-  moves: List<Move>,
-) {
-  level = sample_level(seed)
-  var printed = Printout {}
-  _ = solve(level, text => printed.add(text))
-  _ = list_solutions(level, 10, text => printed.add(text))
-  _ = list_dead_ends(level, text => printed.add(text))
-  _ = report.replay(level, moves, true, text => printed.add(text))
-  expect printed.pieces.all(text => text.find('\n') == text.size - 1)
 }
