@@ -138,10 +138,7 @@ spec fn is_spare(level: Level, tile: Tile) -> Bool {
 // It's the same level with some tiles gone, though not the goal. The same tiles are fixed, and the
 // piece still stands at first.
 pub spec fn is_cut_from(level: Level, original: Level) -> Bool {
-  level == Level { ..original, floor: level.floor }
-    and (every tile: Tile {
-      if level.floor.has(tile) { original.floor.has(tile) }
-    })
+  level.is_within(original)
     and level.floor.has(level.goal) == original.floor.has(level.goal)
     and level.floor.has_same_fixed(original.floor)
     and level.stands(level.start) returns _
@@ -159,7 +156,7 @@ spec fn is_harder(level: Level, original: Level, max_moves: Int?) -> Bool {
   level.stands(level.start) returns _ and level.stands(level.start) and any moves: List<Move> {
     solver.is_shortest(level, moves)
       and (any easier: List<Move> { original.is_solved_by(easier) and easier.size < moves.size })
-      and if max_moves is some(limit) { moves.size <= limit }
+      and solver.is_allowed(moves.size, max_moves)
   }
 }
 

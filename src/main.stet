@@ -117,7 +117,7 @@ fn generate(level: Level, options: GenerateOptions) -> Text {
       and file.solution is some(moves)
       and solver.is_shortest(file.level, moves)
       and (any easier: List<Move> { level.is_solved_by(easier) and easier.size < moves.size })
-      and if options.max_moves is some(limit) { moves.size <= limit }
+      and solver.is_allowed(moves.size, options.max_moves)
   }
 
   original = solved(level)

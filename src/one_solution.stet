@@ -53,7 +53,7 @@ pub spec fn is_harder_and_unique(
         and (before.size < moves.size
           or (before.size == moves.size and not rivals.is_only_shortest(original, before)))
     })
-    and if max_moves is some(limit) { moves.size <= limit }
+    and solver.is_allowed(moves.size, max_moves)
 }
 
 pub spec fn no_one_tile_makes_unique(level: Level, max_moves: Int?) -> Bool {

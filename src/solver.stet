@@ -30,6 +30,7 @@ pub fn shortest_within(level: Level, max_moves: Int?) -> List<Move>? {
   route_to(level, found.visits, found.home)
 }
 
+// This many moves are within the limit, if there is one.
 pub spec fn is_allowed(count: Int, max_moves: Int?) -> Bool {
   if max_moves is some(limit) { count <= limit }
 }

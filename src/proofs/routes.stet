@@ -34,7 +34,7 @@ spec fn anchor(reasons: [Reason], index: Int) -> Int {
   if reasons.get(index) is some(:behind(door)) { door } else { index }
 }
 
-spec fn is_allowed(reasons: [Reason], from: Int, to: Int) -> Bool {
+spec fn respects_doors(reasons: [Reason], from: Int, to: Int) -> Bool {
   (is_live(reasons, from) and is_live(reasons, to)) or anchor(reasons, from) == anchor(reasons, to)
 }
 
@@ -49,7 +49,7 @@ spec fn holds(level: Level, maze: Maze, reasons: [Reason], index: Int) -> Bool {
     index != 0 and not is_home_at(level, maze, index)
   })
     and every to in 0..size {
-      if is_link(maze, index, to) { is_allowed(reasons, index, to) }
+      if is_link(maze, index, to) { respects_doors(reasons, index, to) }
     }
 }
 
@@ -197,7 +197,7 @@ proof fn route_is_path(level: Level, maze: Maze, poses: [Pose], size: Int) {
 proof fn stays_on_route(reasons: [Reason], path: [Int], at: Int) {
   require path.all_distinct(index => index), 0 <= at < path.size
   require is_live(reasons, path[0]), is_live(reasons, path[path.size - 1])
-  require every i in 1..path.size { is_allowed(reasons, path[i - 1], path[i]) }
+  require every i in 1..path.size { respects_doors(reasons, path[i - 1], path[i]) }
   claim is_live(reasons, path[at])
   decreases at
 
@@ -211,7 +211,7 @@ proof fn stays_on_route(reasons: [Reason], path: [Int], at: Int) {
 
 proof fn returns_to_door(reasons: [Reason], path: [Int], at: Int) {
   require 0 <= at < path.size, is_live(reasons, path[path.size - 1])
-  require every i in 1..path.size { is_allowed(reasons, path[i - 1], path[i]) }
+  require every i in 1..path.size { respects_doors(reasons, path[i - 1], path[i]) }
   claim any later in at..path.size { path[later] == anchor(reasons, path[at]) }
   decreases path.size - at
 
