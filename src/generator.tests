@@ -26,7 +26,7 @@ test "a generated level, read back from its text, is harder and its solution is 
   max_moves: Limit?,
 ) {
   original = each_sample(sample)
-  puzzle = hardened(original, Settings { seed, rounds: 2, max_moves }) else return
+  puzzle = hardened(original, Settings { kind: :plain, seed, rounds: 2, max_moves }) else return
   file = level_file.parse(LevelFile { level: puzzle.level, solution: puzzle.solution }.text())
   solution = file.solution else panic("it was written")
   expect model.wins(file.level, solution)
@@ -38,7 +38,8 @@ test "a generated level, read back from its text, is harder and its solution is 
 
 test "every tile that's removed closes a shortcut" (sample: Int, seed: Int) {
   original = each_sample(sample)
-  puzzle = hardened(original, Settings { seed, rounds: each(1, 2), max_moves: none }) else return
+  puzzle = hardened(original, Settings { kind: :plain, seed, rounds: each(1, 2), max_moves: none })
+    else return
   for tile in original.floor.tiles().filter(tile => not puzzle.level.floor.has(tile)) {
     var mended = copy puzzle.level
     mended.floor.set(tile, true)
@@ -47,7 +48,7 @@ test "every tile that's removed closes a shortcut" (sample: Int, seed: Int) {
 }
 
 fn length_from(seed: Int, rounds: Int, max_moves: Int? = none) -> Int {
-  hardened(open_floor(), Settings { seed, rounds, max_moves })?.solution.size else 0
+  hardened(open_floor(), Settings { kind: :plain, seed, rounds, max_moves })?.solution.size else 0
 }
 
 test "an open floor gets much harder" {
@@ -58,7 +59,7 @@ test "an open floor gets much harder" {
 test "a limit is approached, but not passed" { expect 14 <= length_from(each(1..=5), 10, 16) <= 16 }
 
 test "a seed always gives the same level, and another seed another" {
-  settings = Settings { seed: 1, rounds: 2, max_moves: none }
+  settings = Settings { kind: :plain, seed: 1, rounds: 2, max_moves: none }
   expect hardened(open_floor(), settings) == hardened(open_floor(), settings)
   expect hardened(open_floor(), settings)
     != hardened(open_floor(), Settings { ..settings, seed: 2 })
@@ -66,7 +67,7 @@ test "a seed always gives the same level, and another seed another" {
 
 test "a corridor can't be made harder" {
   level = level_file.parse("piece\nD\nfloor\n####G\nstart 0 0").level
-  expect hardened(level, Settings { seed: 1, rounds: 10, max_moves: none }) is none
+  expect hardened(level, Settings { kind: :plain, seed: 1, rounds: 10, max_moves: none }) is none
 }
 
 // Draws a floor that's a ring of tiles, 5 wide, with the goal in its north-east corner.
@@ -74,7 +75,7 @@ fn ring(height: Int) -> Text { "####G\n{"#...#\n".repeat(height - 2)}#####\n" }
 
 fn length_on(floor: Str, start: Str, seed: Int) -> Int? {
   level = level_file.parse("piece\nD\nfloor\n{floor}start {start}").level
-  hardened(level, Settings { seed, rounds: 10, max_moves: none })?.solution.size
+  hardened(level, Settings { kind: :plain, seed, rounds: 10, max_moves: none })?.solution.size
 }
 
 test "a long way around is found, if one tile blocks the short way" {
@@ -94,7 +95,10 @@ test "it gives up only if the model finds no one tile that would make the level 
 ) {
   original = each_sample(sample)
   before = model.fewest_moves(original) else return
-  if hardened(original, Settings { seed, rounds: 1, max_moves }) is not none { return }
+  if hardened(original, Settings { kind: :plain, seed, rounds: 1, max_moves }) is not none {
+    return
+  }
+
   for tile in plain_tiles(original) {
     level = original.without(tile)
     if not model.stands(level.floor, model.start_of(level)) { continue }
@@ -110,12 +114,8 @@ test "a short way is blocked even if it only comes into use once another has bee
   expect length_on(north_way + south_way + long_way, "4 4", each(1..=5)) == 96
 }
 
-fn made_unique(level: Level, settings: Settings) -> Puzzle? {
-  harden_uniquely(Puzzle { level, solution: try solver.shortest_solution(level) }, settings)
-}
-
 // Whether `--unique` may answer with a level, given its shortest solutions and the original's.
-fn is_answer(after: [Text], before: [Text], max_moves: Int?) -> Bool {
+fn is_unique_answer(after: [Text], before: [Text], max_moves: Int?) -> Bool {
   [only] = after else return false
   if max_moves is some(limit) and only.size > limit { return false }
   only.size > before[0].size or (only.size == before[0].size and before.size > 1)
@@ -133,9 +133,9 @@ test "a unique level is harder, has one shortest solution in the model, and need
   before = model.shortest_solutions(original)
   length = before.first()?.size else return
   max_moves = slack.map(more => length + more)
-  puzzle = made_unique(original, Settings { seed, rounds: 2, max_moves }) else return
+  puzzle = hardened(original, Settings { kind: :unique, seed, rounds: 2, max_moves }) else return
   after = model.shortest_solutions(puzzle.level)
-  expect is_answer(after, before, max_moves) and after[0] == model.spelled(puzzle.solution)
+  expect is_unique_answer(after, before, max_moves) and after[0] == model.spelled(puzzle.solution)
   expect puzzle.level.floor.tiles().all(tile => original.floor.has(tile))
   for tile in original.floor.tiles().filter(tile => not puzzle.level.floor.has(tile)) {
     var mended = copy puzzle.level
@@ -155,18 +155,19 @@ test "it finds no unique level only if the model finds no one tile that would ma
   length = before.first()?.size else return
   max_moves = slack.map(more => length + more)
   puzzle = Puzzle { level: original, solution: solver.shortest_solution(original) else return }
-  aim = Aim(puzzle, is_unique: true, max_moves: max_moves)
+  settings = Settings { kind: :unique, seed, rounds: 1, max_moves }
+  aim = Aim(puzzle, settings)
   found = if each(true, false) and aim.has_room() {
     unique_with_one_tile(aim)
   } else {
-    harden_uniquely(puzzle, Settings { seed, rounds: 1, max_moves })
+    harden(puzzle, settings)
   }
 
   if found is not none { return }
   for tile in plain_tiles(original) {
     level = original.without(tile)
     if not model.stands(level.floor, model.start_of(level)) { continue }
-    expect not is_answer(model.shortest_solutions(level), before, max_moves)
+    expect not is_unique_answer(model.shortest_solutions(level), before, max_moves)
   }
 }
 
@@ -175,15 +176,14 @@ fn drawn_level(piece: Str, rows: [Str], start: Str) -> Level {
 }
 
 // Returns the length of the generated level's solution, or -1 if none was found.
-fn generated_length(level: Level, is_unique: Bool, settings: Settings) -> Int {
-  puzzle = if is_unique { made_unique(level, settings) } else { hardened(level, settings) }
-  puzzle?.solution.size else -1
+fn generated_length(level: Level, settings: Settings) -> Int {
+  hardened(level, settings)?.solution.size else -1
 }
 
 test "a level that one round blocks on purpose is no easier after more" {
   level = drawn_level("N", ["####", "####", "####", "##G#"], "2 2")
   lengths = [1, 2, 10, 100].map(rounds => {
-    generated_length(level, false, Settings { seed: 1, rounds, max_moves: none })
+    generated_length(level, Settings { kind: :plain, seed: 1, rounds, max_moves: none })
   })
 
   expect lengths[0] > 0 and lengths.is_sorted()
@@ -197,18 +197,18 @@ test "whatever the level and options, more rounds give no easier level, and don'
   level = each_sample(sample)
   length = solver.shortest_solution(level)?.size else return
   max_moves = slack.map(more => length + more)
-  is_unique = each(false, true)
+  kind = each(Kind.all)
   lengths = [1, 2, 3, 5].map(rounds => {
-    generated_length(level, is_unique, Settings { seed, rounds, max_moves })
+    generated_length(level, Settings { kind, seed, rounds, max_moves })
   })
 
   expect lengths.is_sorted()
 }
 
 // Expects seed 1, and at least 80 of seeds 1 to 100, to find a level in the default rounds.
-fn expect_mostly_found(level: Level, is_unique: Bool) {
+fn expect_mostly_found(level: Level, kind: Kind) {
   are_found = List.filled_by(100, at => {
-    generated_length(level, is_unique, Settings { seed: at + 1, rounds: 10, max_moves: none }) > 0
+    generated_length(level, Settings { kind, seed: at + 1, rounds: 10, max_moves: none }) > 0
   })
 
   expect are_found.count(is_found => is_found) >= 80 and are_found[0]
@@ -216,25 +216,25 @@ fn expect_mostly_found(level: Level, is_unique: Bool) {
 
 test "most seeds find the one pair of tiles that makes a small level harder" {
   level = drawn_level("W## .##", ["####", "####", "####", "G###"], "2 0")
-  expect_mostly_found(level, is_unique: each(false, true))
+  expect_mostly_found(level, each(Kind.all))
 }
 
 test "most seeds find a harder way onto a large fixed platform" {
   set_time_limit(120s)
 
   rows = ["##########"] + List.filled_by(7, y => if y == 3 { "##+++G+++#" } else { "##+++++++#" })
-  expect_mostly_found(drawn_level("U", rows, "0 0"), is_unique: false)
+  expect_mostly_found(drawn_level("U", rows, "0 0"), :plain)
 }
 
 // A miss is allowed, so this is about fixed samples and seeds, and not about generated ones.
 test "if one seed finds a harder level, most do" {
   set_time_limit(120s)
 
-  is_unique = each(false, true)
+  kind = each(Kind.all)
   for sample in 0..200 {
     level = fixed_sample(sample)
     found = [1, 2, 3, 4, 5].count(seed => {
-      generated_length(level, is_unique, Settings { seed, rounds: 10, max_moves: none }) > 0
+      generated_length(level, Settings { kind, seed, rounds: 10, max_moves: none }) > 0
     })
 
     expect found == 0 or found >= 4
@@ -243,7 +243,7 @@ test "if one seed finds a harder level, most do" {
 
 fn unique_length_on(floor: Str, seed: Int) -> Int? {
   level = level_file.parse("piece\nD\nfloor\n{floor}start 0 0").level
-  made_unique(level, Settings { seed, rounds: 10, max_moves: none })?.solution.size
+  hardened(level, Settings { kind: :unique, seed, rounds: 10, max_moves: none })?.solution.size
 }
 
 test "a unique long way around is found, even if one of two has to be closed" {
@@ -282,10 +282,10 @@ test "on an open floor, a unique level is found about as often as a plain one, a
   var plain_count = 0, unique_count = 0, plain_moves = 0, unique_moves = 0
   for seed in 0..100 {
     level = open_sample(seed) else continue
-    settings = Settings { seed, rounds: 10, max_moves: 20 }
+    settings = Settings { kind: :plain, seed, rounds: 10, max_moves: 20 }
     plain = hardened(level, settings) else continue
     plain_count += 1
-    puzzle = made_unique(level, settings) else continue
+    puzzle = hardened(level, Settings { ..settings, kind: :unique }) else continue
     unique_count += 1
     plain_moves += plain.solution.size
     unique_moves += puzzle.solution.size

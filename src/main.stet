@@ -3,7 +3,7 @@ import cli
 import io
 import system
 import ./dead_ends
-import ./generator { Puzzle, Settings }
+import ./generator { Kind, Puzzle, Settings }
 import ./level { Level }
 import ./level_file { LevelFile }
 import ./maze
@@ -107,53 +107,31 @@ fn list_dead_ends(level: Level, print: fn([u8]) fails io.Error) -> Bool {
 
 // Failures go to standard error, since the output is usually saved as a level.
 fn generate(level: Level, options: GenerateOptions) -> Text {
+  spec kind = if options.unique { Kind.unique } else { Kind.plain }
   claim (fails :unsolvable) == level.has_no_solution()
-  claim if fails :nothing_harder(_) { generator.no_one_tile_hardens(level, options.max_moves) }
+  claim if fails :nothing_harder(_) {
+    generator.no_one_tile_hardens(level, kind, options.max_moves)
+  }
 
   // This is about the text, since that's what will be played.
   claim if succeeds {
     file = level_file.parse(result)
-    generator.is_cut_from(file.level, level)
-      and file.solution is some(moves)
-      and solver.is_shortest(file.level, moves)
-      and (any easier: List<Move> { level.is_solved_by(easier) and easier.size < moves.size })
-      and solver.is_allowed(moves.size, options.max_moves)
+    file.solution is some(moves)
+      and generator.is_generated(file.level, moves, level, kind, options.max_moves)
   }
 
-  original = solved(level)
+  solution = solver.shortest_solution(level) else fail Failure.unsolvable
+  original = Puzzle { level, solution }
   settings = options.settings()
   puzzle = generator.harden(original, settings)
-    else fail Failure.nothing_harder(report.nothing_harder(original, settings, is_unique: false))
+    else fail Failure.nothing_harder(report.nothing_harder(original, settings))
 
   report.generated(original, puzzle, settings)
 }
 
-fn generate_unique(level: Level, options: GenerateOptions) -> Text {
-  claim (fails :unsolvable) == level.has_no_solution()
-  claim if fails :nothing_harder(_) { generator.no_one_tile_makes_unique(level, options.max_moves) }
-
-  claim if succeeds {
-    file = level_file.parse(result)
-    generator.is_cut_from(file.level, level)
-      and file.solution is some(moves)
-      and generator.is_harder_and_unique(file.level, moves, level, options.max_moves)
-      and rivals.needs_every_gap(file.level, moves, level)
-  }
-
-  original = solved(level)
-  settings = options.settings()
-  puzzle = generator.harden_uniquely(original, settings)
-    else fail Failure.nothing_harder(report.nothing_harder(original, settings, is_unique: true))
-
-  report.generated_unique(original, puzzle, settings)
-}
-
-fn solved(level: Level) -> Puzzle {
-  Puzzle { level, solution: solver.shortest_solution(level) else fail Failure.unsolvable }
-}
-
 fn GenerateOptions.settings(self) -> Settings {
-  Settings { seed: @seed, rounds: @rounds, max_moves: @max_moves }
+  kind: Kind = if @unique { :unique } else { :plain }
+  Settings { kind, seed: @seed, rounds: @rounds, max_moves: @max_moves }
 }
 
 fn enforce(level: Level, moves: [Move]) -> Text {
@@ -181,8 +159,7 @@ fn run(command: Command, print: fn([u8]) fails io.Error) -> Bool {
     }
     :dead_ends(path) => list_dead_ends(read_level(path).level, print)
     :generate(path, options) => {
-      level = read_level(path).level
-      print(if options.unique { generate_unique(level, options) } else { generate(level, options) })
+      print(generate(read_level(path).level, options))
       true
     }
     :enforce(path, given) => {

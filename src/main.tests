@@ -511,8 +511,8 @@ test "a seed gives the unique level that it always has" with scenarios {
 
 test "generate --unique prints the given file, with only # tiles removed" (sample: Int, seed: Int) {
   given = LevelFile { level: each_sample(sample), solution: none }.text()
-  options = GenerateOptions { seed, rounds: 2, max_moves: none }
-  printed = generate_unique(level_file.parse(given).level, options) catch _ { return }
+  options = GenerateOptions { seed, rounds: 2, max_moves: none, unique: true }
+  printed = generate(level_file.parse(given).level, options) catch _ { return }
   _ = expect_cut_from(given, printed)
 }
 

@@ -167,21 +167,20 @@ spec fn bears(level: Level, maze: Maze, tile: Tile, index: Int) -> Bool {
 }
 
 pub fn generated(original: Puzzle, puzzle: Puzzle, settings: Settings) -> Text {
+  proved require if settings.kind is :unique {
+    rivals.is_only_shortest(puzzle.level, puzzle.solution)
+  }
+
   claim level_file.parse(result) == LevelFile { level: puzzle.level, solution: puzzle.solution }
 
-  comment = "Seed {settings.seed} removed {removed_count(original.level, puzzle.level)}. "
-    + "The shortest solution has {move_count(puzzle.solution.size)}, "
-    + "up from {original.solution.size.with_commas()}."
-
-  puzzle_file(comment, puzzle)
-}
-
-pub fn generated_unique(original: Puzzle, puzzle: Puzzle, settings: Settings) -> Text {
-  proved require rivals.is_only_shortest(puzzle.level, puzzle.solution)
-  claim level_file.parse(result) == LevelFile { level: puzzle.level, solution: puzzle.solution }
+  outcome = match settings.kind {
+    :plain => "The shortest solution has {move_count(puzzle.solution.size)}, "
+      + "up from {original.solution.size.with_commas()}."
+    :unique => only_solution(puzzle)
+  }
 
   removed = removed_count(original.level, puzzle.level)
-  puzzle_file("Seed {settings.seed} removed {removed}. {only_solution(puzzle)}", puzzle)
+  puzzle_file("Seed {settings.seed} removed {removed}. {outcome}", puzzle)
 }
 
 pub fn enforced(original: Level, puzzle: Puzzle) -> Text {
@@ -216,12 +215,12 @@ fn reads_as(text: Str, file: LevelFile) -> Bool {
   (level_file.parse(text) == file) catch _ { false }
 }
 
-pub fn nothing_harder(original: Puzzle, settings: Settings, is_unique: Bool) -> Text {
+pub fn nothing_harder(original: Puzzle, settings: Settings) -> Text {
   var text = "found no harder level"
-  if is_unique { text.add(" with one shortest solution") }
+  if settings.kind is :unique { text.add(" with one shortest solution") }
   if settings.max_moves is some(limit) { text.add(" within {move_count(limit)}") }
   text.add("; this one takes {move_count(original.solution.size)}")
-  if generator.has_room(original, settings, is_unique) {
+  if generator.has_room(original, settings) {
     text.add("; another --seed or more --rounds may find one")
   }
 

@@ -7,8 +7,8 @@
 // round's first try finds something, it makes a second, with the short ways blocked on purpose.
 part of generator
 
-// A level counts if its solution has at least `fewest` moves, and with `is_unique`, has no rival.
-data Aim { original: Puzzle, is_unique: Bool, fewest: Int, max_moves: Int? }
+// A level counts if its solution has at least `fewest` moves, and if unique, has no rival.
+data Aim { original: Puzzle, kind: Kind, fewest: Int, max_moves: Int? }
 
 data Progress {
   tiles: List<Tile>,
@@ -17,10 +17,10 @@ data Progress {
   best: Puzzle? = none,
 }
 
-fn Aim.new(original: Puzzle, is_unique: Bool, max_moves: Int?) -> Aim {
-  may_stay_as_long = is_unique and original.has_rival()
+fn Aim.new(original: Puzzle, settings: Settings) -> Aim {
+  may_stay_as_long = settings.kind is :unique and original.has_rival()
   fewest = original.solution.size + if may_stay_as_long { 0 } else { 1 }
-  Aim { original, is_unique, fewest, max_moves }
+  Aim { original, kind: settings.kind, fewest, max_moves: settings.max_moves }
 }
 
 fn Aim.has_room(self) -> Bool { @fewest <= (@max_moves else @fewest) }
@@ -28,7 +28,7 @@ fn Aim.has_room(self) -> Bool { @fewest <= (@max_moves else @fewest) }
 fn search(aim: Aim, seed: Int, rounds: Rounds) -> Puzzle? {
   proved require aim.is_sound()
   claim is_finished(result, aim)
-  claim if result is none { needs_several_tiles(aim) }
+  claim if result is none { no_one_tile_meets(aim) }
   claim if aim.has_room() {
     progress_after(aim, seed, rounds) is some(last) and identical(result, last.best)
   } else {
@@ -39,7 +39,7 @@ fn search(aim: Aim, seed: Int, rounds: Rounds) -> Puzzle? {
   var progress = Progress(aim, seed)
   for round in 0..rounds {
     invariant progress.is_toward(aim)
-    invariant round == 0 or progress.best is not none or needs_several_tiles(aim)
+    invariant round == 0 or progress.best is not none or no_one_tile_meets(aim)
     invariant progress_after(aim, seed, round) is some(same) and identical(same, progress)
 
     if progress.is_at_limit(aim) {
@@ -67,7 +67,7 @@ fn length_of(found: Puzzle?) -> Int { found?.solution.size else -1 }
 fn Progress.after_round(take self, aim: Aim, seed: Int, round: Int) -> Progress {
   proved require aim.is_sound() and aim.has_room() and @is_toward(aim)
   claim result.is_toward(aim)
-  claim if result.best is none and round == 0 { needs_several_tiles(aim) }
+  claim if result.best is none and round == 0 { no_one_tile_meets(aim) }
   claim length_of(result.best) >= length_of(old @best)
 
   var next = self
@@ -82,7 +82,7 @@ fn Progress.after_round(take self, aim: Aim, seed: Int, round: Int) -> Progress 
 fn second_try(take best: Puzzle?, aim: Aim, seed: Int, round: Int) -> Puzzle? {
   proved require aim.is_sound() and aim.has_room() and is_finished(best, aim)
   claim is_finished(result, aim)
-  claim if result is none and old best is none and round == 0 { needs_several_tiles(aim) }
+  claim if result is none and old best is none and round == 0 { no_one_tile_meets(aim) }
 
   var tiles = spare_tiles(aim.original.level), rng = random.stream(seed, round)
 
@@ -98,9 +98,9 @@ fn with_one_tile(aim: Aim) -> Puzzle? {
     is_draft(puzzle, aim.original.level, aim.max_moves) and meets(puzzle, aim)
   }
 
-  claim if result is none { needs_several_tiles(aim) }
+  claim if result is none { no_one_tile_meets(aim) }
 
-  if aim.is_unique { return unique_with_one_tile(aim) }
+  if aim.kind is :unique { return unique_with_one_tile(aim) }
   block_with_one_tile(aim.original, aim.max_moves)
 }
 
@@ -127,20 +127,20 @@ fn Puzzle.finished(self, aim: Aim, edit tiles: List<Tile>, edit rng: random.Rng)
   is_counted = @counts(aim)
 
   // A plain round shuffles even if it found nothing. Changing that would change some seeds' levels.
-  if is_counted or not aim.is_unique { rng.shuffle(edit tiles) }
+  if is_counted or aim.kind is :plain { rng.shuffle(edit tiles) }
   if not is_counted { return none }
   original = aim.original.level
-  if aim.is_unique { @refilled(original, tiles) } else { @put_back(original, tiles) }
+  if aim.kind is :unique { @refilled(original, tiles) } else { @put_back(original, tiles) }
 }
 
 fn Puzzle.counts(self, aim: Aim) -> Bool {
-  @solution.size >= aim.fewest and not (aim.is_unique and @has_rival())
+  @solution.size >= aim.fewest and not (aim.kind is :unique and @has_rival())
 }
 
 // It came from `Aim.new`, for a level that can be played.
 spec fn Aim.is_sound(self) -> Bool {
   Puzzle { level, solution } = @original
-  may_stay_as_long = @is_unique and not rivals.is_only_shortest(level, solution)
+  may_stay_as_long = @kind is :unique and not rivals.is_only_shortest(level, solution)
   solver.is_shortest(level, solution)
     and is_cut_from(level, level)
     and @fewest == solution.size + if may_stay_as_long { 0 } else { 1 }
@@ -148,7 +148,7 @@ spec fn Aim.is_sound(self) -> Bool {
 
 spec fn meets(puzzle: Puzzle, aim: Aim) -> Bool {
   puzzle.solution.size >= aim.fewest
-    and if aim.is_unique { rivals.is_only_shortest(puzzle.level, puzzle.solution) }
+    and if aim.kind is :unique { rivals.is_only_shortest(puzzle.level, puzzle.solution) }
 }
 
 // If a level was found, it can be given to the user.
@@ -156,7 +156,7 @@ spec fn is_finished(found: Puzzle?, aim: Aim) -> Bool {
   puzzle = found else return true
   is_draft(puzzle, aim.original.level, aim.max_moves)
     and meets(puzzle, aim)
-    and if aim.is_unique {
+    and if aim.kind is :unique {
       rivals.needs_every_gap(puzzle.level, puzzle.solution, aim.original.level)
     }
 }
@@ -167,10 +167,6 @@ spec fn Progress.is_toward(self, aim: Aim) -> Bool {
     and is_finished(@best, aim)
 }
 
-spec fn needs_several_tiles(aim: Aim) -> Bool {
-  if aim.is_unique {
-    return no_one_tile_makes_unique(aim.original.level, aim.max_moves)
-  }
-
-  no_one_tile_hardens(aim.original.level, aim.max_moves)
+spec fn no_one_tile_meets(aim: Aim) -> Bool {
+  no_one_tile_hardens(aim.original.level, aim.kind, aim.max_moves)
 }
