@@ -88,23 +88,30 @@ pub proof fn higher_limit_finds_one(original: Puzzle, strict: Settings, max_move
 // Whether the limit on moves allows any level that would count as harder.
 pub fn has_room(original: Puzzle, settings: Settings) -> Bool { Aim(original, settings).has_room() }
 
-// Looks for a tile that every shortest solution needs, and some longer one doesn't.
-fn block_with_one_tile(original: Puzzle, max_moves: Int?) -> Puzzle? {
-  proved require solver.is_shortest(original.level, original.solution)
-  proved require is_draft(original, original.level, max_moves)
-  claim if result is some(puzzle) { is_draft(puzzle, original.level, max_moves) }
-  claim if result is none { no_one_tile_hardens(original.level, :plain, max_moves) }
+// Tries each spare tile alone, and returns the first level that counts.
+fn remove_one_tile(aim: Aim) -> Puzzle? {
+  proved require aim.is_sound() and aim.has_room()
+  claim if result is some(puzzle) {
+    is_draft(puzzle, aim.original.level, aim.max_moves) and meets(puzzle, aim)
+  }
 
+  claim if result is none { no_one_tile_meets(aim) }
+
+  original = aim.original
   tiles = spare_tiles(original.level)
   var tried = copy original
   for at, tile in tiles {
     invariant tried == original
     invariant every done in tiles[..at] {
-      not is_answer(original.level.without(done), original.level, :plain, max_moves)
+      not is_answer(original.level.without(done), original.level, aim.kind, aim.max_moves)
     }
 
-    tried.try_removing(tile, max_moves)
-    if tried.solution.size > original.solution.size { return tried }
+    tried.try_removing(tile, aim.max_moves)
+
+    // Most often the original's rival survives, and replaying it is much cheaper than a search.
+    is_rivaled =
+      aim.rival is some(moves) and moves != tried.solution and tried.level.replay(moves) is :home
+    if not is_rivaled and tried.counts(aim) { return tried }
     tried.undo_removing(tile, original)
   }
 

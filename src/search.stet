@@ -8,7 +8,13 @@
 part of generator
 
 // A level counts if its solution has at least `fewest` moves, and if unique, has no rival.
-data Aim { original: Puzzle, kind: Kind, fewest: Int, max_moves: Int? }
+data Aim {
+  original: Puzzle,
+  kind: Kind,
+  rival: List<Move>?,  // of the original's solution, if there's one that has to be closed
+  fewest: Int,
+  max_moves: Int?,
+}
 
 data Progress {
   tiles: List<Tile>,
@@ -18,9 +24,13 @@ data Progress {
 }
 
 fn Aim.new(original: Puzzle, settings: Settings) -> Aim {
-  may_stay_as_long = settings.kind is :unique and original.has_rival()
-  fewest = original.solution.size + if may_stay_as_long { 0 } else { 1 }
-  Aim { original, kind: settings.kind, fewest, max_moves: settings.max_moves }
+  rival = match settings.kind {
+    :plain => none
+    :unique => rivals.first_rival(original.level, original.solution)
+  }
+
+  fewest = original.solution.size + if rival is none { 1 } else { 0 }
+  Aim { original, kind: settings.kind, rival, fewest, max_moves: settings.max_moves }
 }
 
 fn Aim.has_room(self) -> Bool { @fewest <= (@max_moves else @fewest) }
@@ -87,21 +97,9 @@ fn second_try(take best: Puzzle?, aim: Aim, seed: Int, round: Int) -> Puzzle? {
   var tiles = spare_tiles(aim.original.level), rng = random.stream(seed, round)
 
   // Trying each tile alone always ends the same way, so only the first round does.
-  one_tile = if round == 0 { with_one_tile(aim) } else { none }
+  one_tile = if round == 0 { remove_one_tile(aim) } else { none }
   draft = try (best else one_tile else block_at_random(aim.original, aim.max_moves, edit rng))
   reworked(draft, aim, edit tiles, edit rng) else draft.finished(aim, edit tiles, edit rng)
-}
-
-fn with_one_tile(aim: Aim) -> Puzzle? {
-  proved require aim.is_sound() and aim.has_room()
-  claim if result is some(puzzle) {
-    is_draft(puzzle, aim.original.level, aim.max_moves) and meets(puzzle, aim)
-  }
-
-  claim if result is none { no_one_tile_meets(aim) }
-
-  if aim.kind is :unique { return unique_with_one_tile(aim) }
-  block_with_one_tile(aim.original, aim.max_moves)
 }
 
 // Removes all the tiles that it can, and returns none if the level then doesn't count.
@@ -143,6 +141,7 @@ spec fn Aim.is_sound(self) -> Bool {
   may_stay_as_long = @kind is :unique and not rivals.is_only_shortest(level, solution)
   solver.is_shortest(level, solution)
     and is_cut_from(level, level)
+    and (if @rival is some(moves) { @kind is :unique and moves.size <= solution.size })
     and @fewest == solution.size + if may_stay_as_long { 0 } else { 1 }
 }
 
