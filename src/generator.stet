@@ -3,7 +3,7 @@
 // Each round removes all the tiles that it can, in a random order, which forces a longer route. It
 // then puts back all that open no shortcut. Those make the side turnings, and give the next round
 // room to find a still longer route.
-part one_solution, search, proofs/search
+part search, proofs/search
 
 import random
 import ./level { Level }
@@ -15,7 +15,10 @@ pub data Puzzle { level: Level, solution: List<Move> }
 
 // A plain level has a longer shortest solution than the original. A unique one has just one
 // shortest solution, which may be as long as before if the original had several.
-pub type Kind = plain | unique
+pub table Kind | threat: rivals.Threat {
+  plain        | :shortcut
+  unique       | :rival
+}
 
 pub data Settings { kind: Kind, seed: Int, rounds: Rounds, max_moves: Int? }
 
@@ -263,34 +266,14 @@ fn Puzzle.undo_removing(edit self, tile: Tile, original: Puzzle) {
   @solution = original.solution
 }
 
-// Lays each of the tiles in turn, unless it would open a shortcut.
-fn Puzzle.put_back(self, original: Level, tiles: [Tile]) -> Puzzle {
-  proved require is_draft(self, original, none) and are_the_spare(tiles, original)
-  claim is_draft(result, original, none) and result.solution.size == @solution.size
+// Puts back each of the tiles in turn, unless the level would then no longer count.
+fn Puzzle.refilled(self, aim: Aim, tiles: [Tile]) -> Puzzle {
+  proved require is_draft(self, aim.original.level, aim.max_moves) and meets(self, aim)
+  proved require are_the_spare(tiles, aim.original.level)
+  claim is_finished(result, aim)
 
-  gaps = tiles.filter(tile => not @level.floor.has(tile))
-
-  // On a large floor most tiles can be laid, so they're tried in batches. In a maze a batch would
-  // most often fail, so it only starts to grow after a few tiles in a row have been laid.
-  var puzzle = self, done = 0, pace = 1
-  while done < gaps.size {
-    invariant is_draft(puzzle, original, none) and puzzle.solution.size == @solution.size
-
-    batch = gaps[done..].first_items(1 + pace / 16)
-    level = puzzle.level.with_tiles(batch)
-    solution = solver.shortest_solution(level) else panic("laying tiles spoils no solution")
-    if solution.size == @solution.size {
-      if not level.stands(level.start) { panic("laying tiles never makes the piece fall") }
-      puzzle = Puzzle { level, solution }
-      done += batch.size
-      pace *= 2
-    } else if batch.size > 1 {
-      pace /= 2
-    } else {
-      done += 1
-      pace = 1
-    }
-  }
-
-  puzzle
+  level = rivals.refilled(@level, @solution, tiles, aim.kind.threat)
+  if not level.stands(level.start) { panic("laying tiles never makes the piece fall") }
+  if level.replay(@solution) is not :home { panic("laying tiles spoils no solution") }
+  Puzzle { level, solution: @solution }
 }

@@ -93,7 +93,7 @@ pub fn enforce(level: Level, moves: [Move]) -> Level {
   }
 
   if first_rival(bare, moves) is some(rival) { fail Refusal.rival(rival) }
-  refilled(bare, moves, spare)
+  refilled(bare, moves, spare, :rival)
 }
 
 pub spec fn is_enforced(level: Level, moves: [Move], original: Level) -> Bool {
@@ -132,38 +132,61 @@ pub fn used_tiles(level: Level, moves: [Move]) -> Set<Tile> {
   used
 }
 
-// Lays each of the tiles in turn, unless it would let in a rival.
-pub fn refilled(bare: Level, moves: [Move], tiles: [Tile]) -> Level {
-  proved require is_only_shortest(bare, moves)
-  proved require every tile in tiles { not bare.floor.is_fixed(tile) }
-  claim result.floor.has_same_fixed(bare.floor)
-  claim is_only_shortest(result, moves) and bare.is_within(result)
+// What a tile that's laid mustn't let in: a shorter solution than the moves, or any rival at all.
+pub type Threat = shortcut | rival
+
+fn has_threat(level: Level, moves: [Move], threat: Threat) -> Bool {
+  match threat {
+    :shortcut => solver.shortest_within(level, moves.size - 1) is not none
+    :rival => first_rival(level, moves) is not none
+  }
+}
+
+// Lays each of the tiles in turn, unless it would let in the threat.
+pub fn refilled(bare: Level, moves: [Move], tiles: [Tile], threat: Threat) -> Level {
+  proved require if threat is :rival { is_only_shortest(bare, moves) }
+  claim bare.is_within(result) and result.floor.has_same_fixed(bare.floor)
   claim every tile: Tile {
     if result.floor.has(tile) { bare.floor.has(tile) or tiles.has(tile) }
   }
 
-  claim every tile in tiles { result.floor.has(tile) or lets_in_rival(result, moves, tile) }
+  claim if threat is :rival {
+    is_only_shortest(result, moves)
+      and every tile in tiles { result.floor.has(tile) or lets_in_rival(result, moves, tile) }
+  }
 
-  // Most tiles can be laid, so they're tried in batches, which grow for as long as they succeed.
-  var level = bare, done = 0, batch_size = 1
-  while done < tiles.size {
+  gaps = tiles.filter(tile => not bare.floor.has(tile))
+  var level = bare, done = 0, laid_in_a_row = 0, suspects = 0
+  while done < gaps.size {
     // A tile that was left out stays needed, however many are laid after it.
-    invariant every tile in tiles[..done] {
-      level.floor.has(tile) or lets_in_rival(level, moves, tile)
+    invariant if threat is :rival {
+      every tile in gaps[..done] { level.floor.has(tile) or lets_in_rival(level, moves, tile) }
     }
 
-    batch = tiles[done..].first_items(batch_size)
+    batch = gaps[done..].first_items(batch_size(laid_in_a_row, suspects))
     tried = level.with_tiles(batch)
-    if first_rival(tried, moves) is none {
+    if not has_threat(tried, moves, threat) {
       level = tried
       done += batch.size
-      batch_size = 2 * batch.size
+      laid_in_a_row += batch.size
+      suspects = max(suspects - batch.size, 0)
     } else if batch.size > 1 {
-      batch_size = batch.size / 2
+      suspects = batch.size
     } else {
       done += 1
+      laid_in_a_row = 0
+      suspects = 0
     }
   }
 
   level
+}
+
+// How many tiles to try at once, which changes only the speed. `suspects` is how many remain of a
+// batch that failed, and those are halved until the tile at fault is found.
+//
+// On a large floor most tiles can be laid, so the batches double. In a maze a batch would most
+// often fail, so they only start to once four tiles in a row have been laid.
+fn batch_size(laid_in_a_row: Int, suspects: Int) -> Int {
+  if suspects > 0 { suspects.ceil_div(2) } else { max(laid_in_a_row - 2, 1) }
 }

@@ -127,12 +127,12 @@ fn Puzzle.finished(self, aim: Aim, edit tiles: List<Tile>, edit rng: random.Rng)
   // A plain round shuffles even if it found nothing. Changing that would change some seeds' levels.
   if is_counted or aim.kind is :plain { rng.shuffle(edit tiles) }
   if not is_counted { return none }
-  original = aim.original.level
-  if aim.kind is :unique { @refilled(original, tiles) } else { @put_back(original, tiles) }
+  @refilled(aim, tiles)
 }
 
 fn Puzzle.counts(self, aim: Aim) -> Bool {
-  @solution.size >= aim.fewest and not (aim.kind is :unique and @has_rival())
+  @solution.size >= aim.fewest
+    and (aim.kind is :plain or rivals.first_rival(@level, @solution) is none)
 }
 
 // It came from `Aim.new`, for a level that can be played.
