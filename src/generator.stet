@@ -1,9 +1,12 @@
 // Makes a level harder by removing tiles, though never the goal or a fixed one.
 //
-// Each round removes all the tiles that it can, in a random order, which forces a longer route. It
-// then puts back all that open no shortcut. Those make the side turnings, and give the next round
-// room to find a still longer route.
-part search, proofs/search
+// This file has what callers use, and what they're promised. The work is in its parts, each of
+// which serves both kinds of level:
+// - aim.stet says which levels will do.
+// - search.stet runs the rounds, and keeps the hardest level.
+// - round.stet is one round, from top to bottom.
+// - draft.stet has a round's steps, which remove tiles and put them back.
+part aim, search, round, draft, proofs/search
 
 import random
 import ./level { Level }
@@ -91,80 +94,6 @@ pub proof fn higher_limit_finds_one(original: Puzzle, strict: Settings, max_move
 // Whether the limit on moves allows any level that would count as harder.
 pub fn has_room(original: Puzzle, settings: Settings) -> Bool { Aim(original, settings).has_room() }
 
-// Tries each spare tile alone, and returns the first level that counts.
-fn remove_one_tile(aim: Aim) -> Puzzle? {
-  proved require aim.is_sound() and aim.has_room()
-  claim if result is some(puzzle) {
-    is_draft(puzzle, aim.original.level, aim.max_moves) and meets(puzzle, aim)
-  }
-
-  claim if result is none { no_one_tile_meets(aim) }
-
-  original = aim.original
-  tiles = spare_tiles(original.level)
-  var tried = copy original
-  for at, tile in tiles {
-    invariant tried == original
-    invariant every done in tiles[..at] {
-      not is_answer(original.level.without(done), original.level, aim.kind, aim.max_moves)
-    }
-
-    tried.try_removing(tile, aim.max_moves)
-
-    // Most often the original's rival survives, and replaying it is much cheaper than a search.
-    is_rivaled =
-      aim.rival is some(moves) and moves != tried.solution and tried.level.replay(moves) is :home
-    if not is_rivaled and tried.counts(aim) { return tried }
-    tried.undo_removing(tile, original)
-  }
-
-  none
-}
-
-// Fewer tries in each round miss more levels, and more make it slower to give up.
-const blocking_tries = 10
-
-// Returns a harder level, if one of a few tries at blocking the short ways leaves a longer one.
-fn block_at_random(original: Puzzle, max_moves: Int?, edit rng: random.Rng) -> Puzzle? {
-  proved require is_draft(original, original.level, max_moves)
-  claim if result is some(puzzle) { is_draft(puzzle, original.level, max_moves) }
-
-  if original.solution.size == max_moves { return none }
-  for _ in 0..blocking_tries {
-    puzzle = block_in_turn(original, max_moves, edit rng)
-    if puzzle.solution.size > original.solution.size { return puzzle }
-
-    // If no tile could be removed, every other try would end the same way.
-    if puzzle.level == original.level { return none }
-  }
-
-  none
-}
-
-// Blocks one shortest solution after another, until it's longer or none of its tiles can go. Only
-// the tiles of the solution at hand are removed, which spares the long ways.
-fn block_in_turn(original: Puzzle, max_moves: Int?, edit rng: random.Rng) -> Puzzle {
-  proved require is_draft(original, original.level, max_moves)
-  claim is_draft(result, original.level, max_moves)
-
-  var puzzle = original, untried = Set.of(spare_tiles(original.level))
-  while puzzle.solution.size == original.solution.size {
-    invariant every tile in untried { is_spare(original.level, tile) }
-
-    used = rivals.used_tiles(puzzle.level, puzzle.solution)
-    tile = rng.choice(used.keys().filter(tile => untried.has(tile))) else break
-    prove is_spare(original.level, tile)
-    _ = untried.swap_remove(tile)
-    puzzle.try_removing(tile, max_moves)
-  }
-
-  puzzle
-}
-
-fn spare_tiles(level: Level) -> List<Tile> {
-  level.floor.tiles().filter(tile => tile != level.goal and not level.floor.is_fixed(tile))
-}
-
 // It's a tile that's drawn as #.
 spec fn is_spare(level: Level, tile: Tile) -> Bool {
   level.floor.has(tile) and tile != level.goal and not level.floor.is_fixed(tile)
@@ -224,56 +153,4 @@ spec fn is_answer(level: Level, original: Level, kind: Kind, max_moves: Int?) ->
   level.stands(level.start) returns _
     and level.stands(level.start)
     and any moves: List<Move> { is_harder(level, moves, original, kind, max_moves) }
-}
-
-spec fn is_draft(puzzle: Puzzle, original: Level, max_moves: Int?) -> Bool {
-  is_cut_from(puzzle.level, original)
-    and puzzle.level.is_solved_by(puzzle.solution)
-    and solver.is_allowed(puzzle.solution.size, max_moves)
-}
-
-spec fn are_the_spare(tiles: [Tile], original: Level) -> Bool {
-  every tile: Tile { tiles.has(tile) == is_spare(original, tile) }
-}
-
-// Removes a tile, if the level then has a solution that's not too long.
-fn Puzzle.try_removing(edit self, tile: Tile, max_moves: Int?) {
-  claim every original: Level {
-    if is_draft(old self, original, max_moves) and is_spare(original, tile) {
-      is_draft(self, original, max_moves)
-    }
-  }
-
-  spec before = @level
-  if not @level.floor.has(tile) { return }
-  @level.floor.set(tile, false)
-  if @level.stands(@level.start) {
-    // Removing a tile opens no shortcut, so a solution that survives it is still a shortest one.
-    if @level.replay(@solution) is :home { return }
-    if solver.shortest_within(@level, max_moves) is some(solution) {
-      @solution = solution
-      return
-    }
-  }
-
-  @level.floor.set(tile, true)
-  prove if not before.floor.is_fixed(tile) { @level == before }
-}
-
-// On a large floor, this is much quicker than a new copy of the original.
-fn Puzzle.undo_removing(edit self, tile: Tile, original: Puzzle) {
-  @level.floor.set(tile, true)
-  @solution = original.solution
-}
-
-// Puts back each of the tiles in turn, unless the level would then no longer count.
-fn Puzzle.refilled(self, aim: Aim, tiles: [Tile]) -> Puzzle {
-  proved require is_draft(self, aim.original.level, aim.max_moves) and meets(self, aim)
-  proved require are_the_spare(tiles, aim.original.level)
-  claim is_finished(result, aim)
-
-  level = rivals.refilled(@level, @solution, tiles, aim.kind.threat)
-  if not level.stands(level.start) { panic("laying tiles never makes the piece fall") }
-  if level.replay(@solution) is not :home { panic("laying tiles spoils no solution") }
-  Puzzle { level, solution: @solution }
 }
