@@ -1,7 +1,7 @@
 // Which levels a search accepts.
 part of generator
 
-// A level counts if its solution has at least `fewest` moves, and if unique, has no rival.
+// A level is accepted if its solution has at least `fewest` moves, and if unique, has no rival.
 data Aim {
   original: Puzzle,
   kind: Kind,
@@ -22,9 +22,12 @@ fn Aim.new(original: Puzzle, settings: Settings) -> Aim {
 
 fn Aim.has_room(self) -> Bool { @fewest <= (@max_moves else @fewest) }
 
-fn Puzzle.counts(self, aim: Aim) -> Bool {
-  @solution.size >= aim.fewest
-    and (aim.kind is :plain or rivals.first_rival(@level, @solution) is none)
+fn Aim.accepts(self, draft: Puzzle) -> Bool {
+  if draft.solution.size < @fewest { return false }
+  match @kind {
+    :plain => true
+    :unique => rivals.first_rival(draft.level, draft.solution) is none
+  }
 }
 
 // It came from `Aim.new`, for a level that can be played.
@@ -37,6 +40,7 @@ spec fn Aim.is_sound(self) -> Bool {
     and @fewest == solution.size + if may_stay_as_long { 0 } else { 1 }
 }
 
+// The rule that `Aim.accepts` is checked against.
 spec fn meets(puzzle: Puzzle, aim: Aim) -> Bool {
   puzzle.solution.size >= aim.fewest
     and if aim.kind is :unique { rivals.is_only_shortest(puzzle.level, puzzle.solution) }

@@ -1,8 +1,82 @@
 // The steps that remove tiles and put them back.
+//
+// A draft is a level that's being worked on: the original with some spare tiles gone, and a
+// solution that's within the limit. It may be no harder yet. A spare tile is one that's drawn as #.
 part of generator
 
-// Tries each spare tile alone, and returns the first level that counts.
-fn remove_one_tile(aim: Aim) -> Puzzle? {
+spec fn is_draft(puzzle: Puzzle, original: Level, max_moves: Int?) -> Bool {
+  is_cut_from(puzzle.level, original)
+    and puzzle.level.is_solved_by(puzzle.solution)
+    and solver.is_allowed(puzzle.solution.size, max_moves)
+}
+
+// If a level was found, it can be given to the user.
+spec fn is_finished(found: Puzzle?, aim: Aim) -> Bool {
+  puzzle = found else return true
+  is_draft(puzzle, aim.original.level, aim.max_moves)
+    and meets(puzzle, aim)
+    and if aim.kind is :unique {
+      rivals.needs_every_gap(puzzle.level, puzzle.solution, aim.original.level)
+    }
+}
+
+fn spare_tiles(level: Level) -> List<Tile> {
+  level.floor.tiles().filter(tile => tile != level.goal and not level.floor.is_fixed(tile))
+}
+
+spec fn are_the_spare(tiles: [Tile], original: Level) -> Bool {
+  every tile: Tile { tiles.has(tile) == is_spare(original, tile) }
+}
+
+// The original's spare tiles, in the order of their last shuffle.
+data Shuffler { tiles: List<Tile>, rng: random.Rng }
+
+fn Shuffler.new(aim: Aim, take rng: random.Rng) -> Shuffler {
+  Shuffler { tiles: spare_tiles(aim.original.level), rng }
+}
+
+fn Shuffler.shuffle(edit self) { @rng.shuffle(edit @tiles) }
+
+// ## Stripping and refilling
+
+// Removes all the tiles that it can, in a random order.
+fn stripped(draft: Puzzle, aim: Aim, edit shuffler: Shuffler) -> Puzzle {
+  proved require is_draft(draft, aim.original.level, aim.max_moves)
+  proved require are_the_spare(shuffler.tiles, aim.original.level)
+  claim is_draft(result, aim.original.level, aim.max_moves)
+  claim are_the_spare(shuffler.tiles, aim.original.level)
+
+  var bare = draft
+  shuffler.shuffle()
+  for tile in shuffler.tiles { bare.try_removing(tile, aim.max_moves) }
+
+  bare
+}
+
+// If the aim accepts the draft, puts back all the tiles that it can, in a random order.
+fn refilled_if_accepted(draft: Puzzle, aim: Aim, edit shuffler: Shuffler) -> Puzzle? {
+  proved require is_draft(draft, aim.original.level, aim.max_moves)
+  proved require are_the_spare(shuffler.tiles, aim.original.level)
+  claim is_finished(result, aim) and are_the_spare(shuffler.tiles, aim.original.level)
+  claim (result is not none) == meets(draft, aim)
+
+  if not aim.accepts(draft) {
+    // This shuffle has no use, but without it some seeds would give other levels.
+    if aim.kind is :plain { shuffler.shuffle() }
+    return none
+  }
+
+  shuffler.shuffle()
+  level = rivals.refilled(draft.level, draft.solution, shuffler.tiles, aim.kind.threat)
+  if not level.stands(level.start) { panic("laying tiles never makes the piece fall") }
+  if level.replay(draft.solution) is not :home { panic("laying tiles spoils no solution") }
+  Puzzle { level, solution: draft.solution }
+}
+
+// ## Blocking the short ways
+
+// Tries each spare tile alone, and returns the first draft that the aim accepts.
+fn block_with_one_tile(aim: Aim) -> Puzzle? {
   proved require aim.is_sound() and aim.has_room()
   claim if result is some(puzzle) {
     is_draft(puzzle, aim.original.level, aim.max_moves) and meets(puzzle, aim)
@@ -24,7 +98,7 @@ fn remove_one_tile(aim: Aim) -> Puzzle? {
     // Most often the original's rival survives, and replaying it is much cheaper than a search.
     is_rivaled =
       aim.rival is some(moves) and moves != tried.solution and tried.level.replay(moves) is :home
-    if not is_rivaled and tried.counts(aim) { return tried }
+    if not is_rivaled and aim.accepts(tried) { return tried }
     tried.undo_removing(tile, original)
   }
 
@@ -34,7 +108,7 @@ fn remove_one_tile(aim: Aim) -> Puzzle? {
 // Fewer tries in each round miss more levels, and more make it slower to give up.
 const blocking_tries = 10
 
-// Returns a harder level, if one of a few tries at blocking the short ways leaves a longer one.
+// Returns a harder draft, if one of a few tries at blocking the short ways leaves a longer one.
 fn block_at_random(original: Puzzle, max_moves: Int?, edit rng: random.Rng) -> Puzzle? {
   proved require is_draft(original, original.level, max_moves)
   claim if result is some(puzzle) { is_draft(puzzle, original.level, max_moves) }
@@ -71,19 +145,7 @@ fn block_in_turn(original: Puzzle, max_moves: Int?, edit rng: random.Rng) -> Puz
   puzzle
 }
 
-fn spare_tiles(level: Level) -> List<Tile> {
-  level.floor.tiles().filter(tile => tile != level.goal and not level.floor.is_fixed(tile))
-}
-
-spec fn is_draft(puzzle: Puzzle, original: Level, max_moves: Int?) -> Bool {
-  is_cut_from(puzzle.level, original)
-    and puzzle.level.is_solved_by(puzzle.solution)
-    and solver.is_allowed(puzzle.solution.size, max_moves)
-}
-
-spec fn are_the_spare(tiles: [Tile], original: Level) -> Bool {
-  every tile: Tile { tiles.has(tile) == is_spare(original, tile) }
-}
+// ## Removing a tile
 
 // Removes a tile, if the level then has a solution that's not too long.
 fn Puzzle.try_removing(edit self, tile: Tile, max_moves: Int?) {
@@ -113,26 +175,4 @@ fn Puzzle.try_removing(edit self, tile: Tile, max_moves: Int?) {
 fn Puzzle.undo_removing(edit self, tile: Tile, original: Puzzle) {
   @level.floor.set(tile, true)
   @solution = original.solution
-}
-
-// Puts back each of the tiles in turn, unless the level would then no longer count.
-fn Puzzle.refilled(self, aim: Aim, tiles: [Tile]) -> Puzzle {
-  proved require is_draft(self, aim.original.level, aim.max_moves) and meets(self, aim)
-  proved require are_the_spare(tiles, aim.original.level)
-  claim is_finished(result, aim)
-
-  level = rivals.refilled(@level, @solution, tiles, aim.kind.threat)
-  if not level.stands(level.start) { panic("laying tiles never makes the piece fall") }
-  if level.replay(@solution) is not :home { panic("laying tiles spoils no solution") }
-  Puzzle { level, solution: @solution }
-}
-
-// If a level was found, it can be given to the user.
-spec fn is_finished(found: Puzzle?, aim: Aim) -> Bool {
-  puzzle = found else return true
-  is_draft(puzzle, aim.original.level, aim.max_moves)
-    and meets(puzzle, aim)
-    and if aim.kind is :unique {
-      rivals.needs_every_gap(puzzle.level, puzzle.solution, aim.original.level)
-    }
 }

@@ -158,7 +158,7 @@ test "it finds no unique level only if the model finds no one tile that would ma
   settings = Settings { kind: :unique, seed, rounds: 1, max_moves }
   aim = Aim(puzzle, settings)
   found = if each(true, false) and aim.has_room() {
-    remove_one_tile(aim)
+    block_with_one_tile(aim)
   } else {
     harden(puzzle, settings)
   }

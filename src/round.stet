@@ -1,9 +1,9 @@
-// Each round removes all the tiles that it can, in a random order, which forces a longer route. It
-// then puts back all that open no shortcut. Those make the side turnings, and give the next round
-// room to find a still longer route.
+// One round of the search.
 //
-// The longer a way around is, the likelier a round is to cut it before the short way. So until a
-// round's first try finds something, it makes a second, with the short ways blocked on purpose.
+// A round strips a draft of all the tiles that it can, in a random order, which forces a longer
+// route. If the aim accepts what's left, the round refills it with every tile that opens no
+// shortcut, or for a unique level, that lets in no rival. Those tiles make the side turnings, and
+// give the next round room to find a still longer route.
 part of generator
 
 fn Progress.after_round(take self, aim: Aim, seed: Int, round: Int) -> Progress {
@@ -13,51 +13,56 @@ fn Progress.after_round(take self, aim: Aim, seed: Int, round: Int) -> Progress 
   claim length_of(result.best) >= length_of(old @best)
 
   var next = self
-  tried = reworked(next.latest else aim.original, aim, edit next.tiles, edit next.rng)
-  if tried is not none { next.latest = tried }
-  found = next.latest else second_try(next.best, aim, seed, round)
-  if length_of(found) >= length_of(next.best) { next.best = found }
+
+  // 1. Strip and refill the level that this step last gave, or the original until it has given one.
+  //    Once it has, this step is the whole round.
+  bare = stripped(next.latest else aim.original, aim, edit next.shuffler)
+  if refilled_if_accepted(bare, aim, edit next.shuffler) is some(puzzle) { next.latest = puzzle }
+  if next.latest is some(puzzle) {
+    keep_harder(edit next.best, puzzle)
+    return next
+  }
+
+  // 2. The longer a way around is, the likelier stripping is to cut it before the short way. So get
+  //    a draft whose short ways are blocked on purpose. Its random numbers leave step 1's
+  //    undisturbed.
+  var shuffler = Shuffler(aim, random.stream(seed, round))
+  blocked = blocked_draft(next.best, aim, round, edit shuffler.rng) else return next
+
+  // 3. Strip and refill that draft.
+  blocked_bare = stripped(blocked, aim, edit shuffler)
+  if refilled_if_accepted(blocked_bare, aim, edit shuffler) is some(puzzle) {
+    keep_harder(edit next.best, puzzle)
+    return next
+  }
+
+  // 4. Stripping can force a route that has a rival, so refill the draft as it was before.
+  if refilled_if_accepted(blocked, aim, edit shuffler) is some(puzzle) {
+    keep_harder(edit next.best, puzzle)
+  }
+
   next
 }
 
-// Goes on from the best level so far, or else from one whose short ways are blocked.
-fn second_try(take best: Puzzle?, aim: Aim, seed: Int, round: Int) -> Puzzle? {
+// Returns the first that there is of: the best level so far, one that a single tile makes harder,
+// and one that's blocked at random.
+fn blocked_draft(best: Puzzle?, aim: Aim, round: Int, edit rng: random.Rng) -> Puzzle? {
   proved require aim.is_sound() and aim.has_room() and is_finished(best, aim)
-  claim is_finished(result, aim)
-  claim if result is none and old best is none and round == 0 { no_one_tile_meets(aim) }
+  claim if result is some(draft) { is_draft(draft, aim.original.level, aim.max_moves) }
 
-  var tiles = spare_tiles(aim.original.level), rng = random.stream(seed, round)
+  // So if one tile would do, step 4 is sure to accept the first round's draft.
+  claim if round == 0 and not (result is some(draft) and meets(draft, aim)) {
+    no_one_tile_meets(aim)
+  }
+
+  if best is not none { return best }
 
   // Trying each tile alone always ends the same way, so only the first round does.
-  one_tile = if round == 0 { remove_one_tile(aim) } else { none }
-  draft = try (best else one_tile else block_at_random(aim.original, aim.max_moves, edit rng))
-  reworked(draft, aim, edit tiles, edit rng) else draft.finished(aim, edit tiles, edit rng)
+  if round == 0 and block_with_one_tile(aim) is some(draft) { return draft }
+  block_at_random(aim.original, aim.max_moves, edit rng)
 }
 
-// Removes all the tiles that it can, and returns none if the level then doesn't count.
-fn reworked(draft: Puzzle, aim: Aim, edit tiles: List<Tile>, edit rng: random.Rng) -> Puzzle? {
-  proved require is_draft(draft, aim.original.level, aim.max_moves)
-  proved require are_the_spare(tiles, aim.original.level)
-  claim is_finished(result, aim) and are_the_spare(tiles, aim.original.level)
-
-  var puzzle = draft
-  rng.shuffle(edit tiles)
-  for tile in tiles { puzzle.try_removing(tile, aim.max_moves) }
-
-  puzzle.finished(aim, edit tiles, edit rng)
-}
-
-// If the level counts, puts back all the tiles that it can.
-fn Puzzle.finished(self, aim: Aim, edit tiles: List<Tile>, edit rng: random.Rng) -> Puzzle? {
-  proved require is_draft(self, aim.original.level, aim.max_moves)
-  proved require are_the_spare(tiles, aim.original.level)
-  claim is_finished(result, aim) and are_the_spare(tiles, aim.original.level)
-  claim (result is not none) == meets(self, aim)
-
-  is_counted = @counts(aim)
-
-  // A plain round shuffles even if it found nothing. Changing that would change some seeds' levels.
-  if is_counted or aim.kind is :plain { rng.shuffle(edit tiles) }
-  if not is_counted { return none }
-  @refilled(aim, tiles)
+// Of two levels that are as hard, the later is kept.
+fn keep_harder(edit best: Puzzle?, puzzle: Puzzle) {
+  if puzzle.solution.size >= length_of(best) { best = puzzle }
 }

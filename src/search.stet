@@ -5,9 +5,8 @@
 part of generator
 
 data Progress {
-  tiles: List<Tile>,
-  rng: random.Rng,
-  latest: Puzzle? = none,  // the last level that a first try gave, which the next one starts from
+  shuffler: Shuffler,      // for step 1 of each round
+  latest: Puzzle? = none,  // the last level that step 1 gave, which it starts from next time
   best: Puzzle? = none,
 }
 
@@ -40,7 +39,7 @@ fn search(aim: Aim, seed: Int, rounds: Rounds) -> Puzzle? {
 }
 
 fn Progress.new(aim: Aim, seed: Int) -> Progress {
-  Progress { tiles: spare_tiles(aim.original.level), rng: random.new(seed) }
+  Progress { shuffler: Shuffler(aim, random.new(seed)) }
 }
 
 fn Progress.is_at_limit(self, aim: Aim) -> Bool {
@@ -51,7 +50,7 @@ fn Progress.is_at_limit(self, aim: Aim) -> Bool {
 fn length_of(found: Puzzle?) -> Int { found?.solution.size else -1 }
 
 spec fn Progress.is_toward(self, aim: Aim) -> Bool {
-  are_the_spare(@tiles, aim.original.level)
+  are_the_spare(@shuffler.tiles, aim.original.level)
     and is_finished(@latest, aim)
     and is_finished(@best, aim)
 }
