@@ -207,6 +207,20 @@ pub fn LevelFile.text(self) -> Text {
   text
 }
 
+// Returns the text below a comment, once it has been seen to read back as this file. The piece has
+// to have come from a file, so that its cubes are in the order that they'll be read back in.
+pub fn LevelFile.checked_text(self, comment: Str) -> Text {
+  claim parse(result) == self
+
+  text = "// {comment}\n{@text()}"
+  if not reads_as(text, self) { panic("a level reads back as it was written") }
+  text
+}
+
+fn reads_as(text: Str, file: LevelFile) -> Bool {
+  (parse(text) == file) catch _ { false }
+}
+
 fn piece_text(piece: Piece) -> Text {
   cubes = Set.of(piece.cubes)
   var text = ""

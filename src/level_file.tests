@@ -1,6 +1,6 @@
 import graph
 import random
-import ./helpers { level_text }
+import ./helpers { ell_piece, level_text }
 import ./model
 import ./samples { each_sample, sample_level }
 
@@ -31,6 +31,25 @@ test "what's written reads back the same" (seed: Int, solution: List<Move>?) {
   expect again.level.piece.mark == file.level.piece.mark
   expect Level { ..again.level, piece: file.level.piece } == file.level
   expect again.solution == solution
+}
+
+test "the check on a generated level refuses a text that's any other level, or none" {
+  text = level_text(ell_piece, ["##G#", "####"]) + "solution E\n"
+  file = parse(text)
+  expect reads_as(text, file)
+
+  (part, slip) = each(
+    ("#E\n#.", "#E\n##"),
+    ("#E", "#U"),
+    ("####", "###."),
+    ("G#", "#G"),
+    ("0 0", "1 0"),
+    ("n E", "n W"),
+    ("solution E", ""),
+    ("floor", ""),
+  )
+
+  expect not reads_as(text.replace(part, slip), file)
 }
 
 test "moves may be in either case, with spaces between them" {

@@ -1,14 +1,16 @@
-// What the commands print.
+// Puts the commands' answers into words.
 //
 // A list or a map can be far larger than its level, so reports are printed a line at a time.
 import ./dead_ends { DeadEnd }
 import ./generator { Puzzle, Settings }
+import ./idle_tiles
 import ./level { Ending, Level }
 import ./level_file { LevelFile }
 import ./maze { Maze }
+import ./pictures
 import ./rivals { Refusal }
 import ./solutions { Solutions }
-import ./space { Move, Pose, Tile }
+import ./space { Move, Pose }
 
 // Prints each position of a replay and how it ends, and returns whether the piece is home.
 pub fn replay<E>(
@@ -24,12 +26,12 @@ pub fn replay<E>(
   var poses: List<Pose> = [level.start]
   for at, move in played { poses.push(level.piece.roll(poses[at], move)) }
 
-  frame = frame_around(level, poses)
+  frame = pictures.frame_around(level, poses)
   for at, pose in poses {
     label = if at == 0 { "start" } else { "{at} {played[at - 1].name}" }
     print("{label}: {position(level, pose)}\n")
     if with_pictures {
-      floor_map(level, frame, piece_letters(level, pose), print)
+      pictures.draw_piece(level, pose, frame, print)
       print("\n")
     }
   }
@@ -83,7 +85,7 @@ pub fn no_solution<E>(level: Level, maze: Maze, print: fn([u8]) fails E) {
   } else {
     print("{reached}, and its mark lands only on *:\n")
     letters = Map.of(landings.keys(), tile => (tile, u8('*')))
-    floor_map(level, frame_around(level, []), letters, print)
+    pictures.draw_map(level, letters, print)
   }
 }
 
@@ -108,62 +110,7 @@ pub fn dead_end_list<E>(level: Level, maze: Maze, found: [DeadEnd], print: fn([u
 
   print("\n")
   print("Tiles that bear the piece only in dead ends are x, and those that never do are -:\n")
-  floor_map(level, frame_around(level, []), idle_tiles(level, maze, found), print)
-}
-
-fn idle_tiles(level: Level, maze: Maze, found: [DeadEnd]) -> Map<Tile, u8> {
-  claim every tile: Tile {
-    result.get(tile) == idle_letter(level, maze, found, tile, maze.positions.size)
-  }
-
-  dead = Set.of(found.flat_map(dead_end => dead_end.positions))
-  prove every index: Int { dead.has(index) == dead_ends.lists(found, index) }
-  var letters = Map.of(level.floor.tiles(), tile => (tile, u8('-')))
-  for index, position in maze.positions {
-    invariant every tile: Tile {
-      letters.get(tile) == idle_letter(level, maze, found, tile, index)
-    }
-
-    support = level.support(position.pose)
-    for at, tile in support {
-      invariant every other: Tile {
-        letters.get(other) == idle_letter(
-          level,
-          maze,
-          found,
-          other,
-          if support[..at].has(other) { index + 1 } else { index },
-        )
-      }
-
-      if not dead.has(index) {
-        _ = letters.swap_remove(tile)
-      } else if letters.has(tile) {
-        letters[tile] = 'x'
-      }
-    }
-  }
-
-  letters
-}
-
-// How the map marks a square, going by the first `count` positions.
-spec fn idle_letter(level: Level, maze: Maze, found: [DeadEnd], tile: Tile, count: Int) -> u8? {
-  if not level.floor.has(tile) { return none }
-  if every index in 0..count { not bears(level, maze, tile, index) } { return '-' }
-  if every index in 0..count {
-    not bears(level, maze, tile, index) or dead_ends.lists(found, index)
-  } {
-    return 'x'
-  }
-
-  none
-}
-
-spec fn bears(level: Level, maze: Maze, tile: Tile, index: Int) -> Bool {
-  maze.positions.get(index) is some(position)
-    and level.support(position.pose) returns _
-    and level.support(position.pose).has(tile)
+  pictures.draw_map(level, idle_tiles.find(level, maze, found), print)
 }
 
 pub fn generated(original: Puzzle, puzzle: Puzzle, settings: Settings) -> Text {
@@ -200,19 +147,8 @@ fn removed_count(original: Level, level: Level) -> Text {
   (original.floor.tiles().size - level.floor.tiles().size).with_noun("tile", "tiles")
 }
 
-// Returns a level file, which begins with a comment on how it was made. The piece has to have come
-// from a file, so that its cubes are in the order that they'll be read back in.
 fn puzzle_file(comment: Str, puzzle: Puzzle) -> Text {
-  claim level_file.parse(result) == LevelFile { level: puzzle.level, solution: puzzle.solution }
-
-  file = LevelFile { level: puzzle.level, solution: puzzle.solution }
-  text = "// {comment}\n{file.text()}"
-  if not reads_as(text, file) { panic("a level reads back as it was written") }
-  text
-}
-
-fn reads_as(text: Str, file: LevelFile) -> Bool {
-  (level_file.parse(text) == file) catch _ { false }
+  LevelFile { level: puzzle.level, solution: puzzle.solution }.checked_text(comment)
 }
 
 pub fn nothing_harder(original: Puzzle, settings: Settings) -> Text {
@@ -253,53 +189,4 @@ fn position(level: Level, pose: Pose) -> Text {
   tiles = support.map(tile => "{tile.x},{tile.y}").join(" ")
   "at {pose.x},{pose.y}; top faces {top}, north side {north}, mark {mark}; "
     + if support.is_empty() { "on no tile" } else { "on {tiles}" }
-}
-
-// The squares that a picture shows. `east` and `south` are just outside it.
-data Frame { west: Int, north: Int, east: Int, south: Int }
-
-// The piece may hang over the floor's edge, and all of a replay's pictures should line up.
-fn frame_around(level: Level, poses: [Pose]) -> Frame {
-  var frame = Frame { west: 0, north: 0, east: 0, south: level.floor.rows.size }
-  for row in level.floor.rows { frame.east = max(frame.east, row.size) }
-  for pose in poses {
-    frame = Frame {
-      west: min(frame.west, pose.x),
-      north: min(frame.north, pose.y),
-      east: max(frame.east, pose.x + level.piece.length(pose.orientation.east)),
-      south: max(frame.south, pose.y + level.piece.length(pose.orientation.south)),
-    }
-  }
-
-  frame
-}
-
-// Shows the piece from above as o, and its marked cube as m. They're capitals over a tile that
-// bears weight.
-fn piece_letters(level: Level, pose: Pose) -> Map<Tile, u8> {
-  var letters = Map<Tile, u8>()
-  for cube in level.piece.cubes {
-    placed = level.piece.place(cube, pose)
-    edit letter = letters.get_or_insert(Tile { x: placed.x, y: placed.y }, 'o')
-    if cube == level.piece.mark.cube { letter = 'm' }
-  }
-
-  for tile in level.support(pose) { letters[tile] = letters[tile].upper_ascii() }
-
-  letters
-}
-
-// Draws the floor, with some of its squares replaced by letters.
-fn floor_map<E>(level: Level, frame: Frame, letters: Map<Tile, u8>, print: fn([u8]) fails E) {
-  for y in frame.north..frame.south {
-    var line = " "
-    for x in frame.west..frame.east {
-      tile = Tile { x, y }
-      line.push(' ')
-      line.push(letters.get(tile) else level_file.square_letter(level, tile))
-    }
-
-    line.push('\n')
-    print(line)
-  }
 }

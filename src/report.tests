@@ -1,28 +1,9 @@
 import random
-import ./helpers { Printout, ell_piece, level_text }
+import ./helpers { Printout }
 import ./maze { explore }
 import ./model
 import ./samples { each_sample, sample_level }
-import ./space { Cube, Side }
-
-test "the check on a generated level refuses a text that's any other level, or none" {
-  text = level_text(ell_piece, ["##G#", "####"]) + "solution E\n"
-  file = level_file.parse(text)
-  expect reads_as(text, file)
-
-  (part, slip) = each(
-    ("#E\n#.", "#E\n##"),
-    ("#E", "#U"),
-    ("####", "###."),
-    ("G#", "#G"),
-    ("0 0", "1 0"),
-    ("n E", "n W"),
-    ("solution E", ""),
-    ("floor", ""),
-  )
-
-  expect not reads_as(text.replace(part, slip), file)
-}
+import ./space { Cube, Side, Tile }
 
 // Which way one of the piece's sides faces after some moves, going by two points that it carries.
 fn facing_after(level: Level, side: Side, moves: [Move]) -> Side {
