@@ -1,4 +1,5 @@
 import ./floor { Floor, Square }
+import ./helpers { drawn_level, ell_piece, open_rows }
 import ./level_file { LevelFile }
 import ./maze
 import ./model
@@ -9,16 +10,28 @@ fn hardened(level: Level, settings: Settings) -> Puzzle? {
   harden(Puzzle { level, solution: try solver.shortest_solution(level) }, settings)
 }
 
-fn open_floor() -> Level {
-  level_file.parse("piece\n#E\n#.\nfloor\n{"#######\n".repeat(5)}######G\nstart 0 0").level
+// Returns the length of the generated level's solution, or none if no level was found.
+fn length_found(
+  level: Level,
+  kind: Kind,
+  seed: Int,
+  rounds: Rounds = 10,
+  max_moves: Int? = none,
+) -> Int? {
+  hardened(level, Settings { kind, seed, rounds, max_moves })?.solution.size
 }
+
+// ## What every level must be, going by the model
+
+type Limit = Int where 1 <= it <= 30
+
+// A limit that's near the level's own length is the likeliest to matter.
+type Slack = Int where -1 <= it <= 8
 
 // Returns the tiles that are drawn as #.
 fn plain_tiles(level: Level) -> List<Tile> {
   level.floor.tiles().filter(at => at != level.goal and level.floor.rows[at.y][at.x] is :plain)
 }
-
-type Limit = Int where 1 <= it <= 30
 
 test "a generated level, read back from its text, is harder and its solution is a shortest one" (
   sample: Int,
@@ -47,47 +60,6 @@ test "every tile that's removed closes a shortcut" (sample: Int, seed: Int) {
   }
 }
 
-fn length_from(seed: Int, rounds: Int, max_moves: Int? = none) -> Int {
-  hardened(open_floor(), Settings { kind: :plain, seed, rounds, max_moves })?.solution.size else 0
-}
-
-test "an open floor gets much harder" {
-  before = solver.shortest_solution(open_floor())?.size else panic("it has a solution")
-  expect length_from(each(1..=5), 10) >= 3 * before
-}
-
-test "a limit is approached, but not passed" { expect 14 <= length_from(each(1..=5), 10, 16) <= 16 }
-
-test "a seed always gives the same level, and another seed another" {
-  settings = Settings { kind: :plain, seed: 1, rounds: 2, max_moves: none }
-  expect hardened(open_floor(), settings) == hardened(open_floor(), settings)
-  expect hardened(open_floor(), settings)
-    != hardened(open_floor(), Settings { ..settings, seed: 2 })
-}
-
-test "a corridor can't be made harder" {
-  level = level_file.parse("piece\nD\nfloor\n####G\nstart 0 0").level
-  expect hardened(level, Settings { kind: :plain, seed: 1, rounds: 10, max_moves: none }) is none
-}
-
-// Draws a floor that's a ring of tiles, 5 wide, with the goal in its north-east corner.
-fn ring(height: Int) -> Text { "####G\n{"#...#\n".repeat(height - 2)}#####\n" }
-
-fn length_on(floor: Str, start: Str, seed: Int) -> Int? {
-  level = level_file.parse("piece\nD\nfloor\n{floor}start {start}").level
-  hardened(level, Settings { kind: :plain, seed, rounds: 10, max_moves: none })?.solution.size
-}
-
-test "a long way around is found, if one tile blocks the short way" {
-  expect length_on(ring(41), "0 0", each(1..=5)) == 84
-}
-
-test "a long way around is found, if there are two short ways to block" {
-  short_ways = "#########\n{"#...#...#\n".repeat(3)}#...####G\n"
-  long_way = "{"#.......#\n".repeat(35)}#########\n"
-  expect length_on(short_ways + long_way, "4 0", each(1..=5)) == 88
-}
-
 test "it gives up only if the model finds no one tile that would make the level harder" (
   sample: Int,
   seed: Int,
@@ -107,22 +79,12 @@ test "it gives up only if the model finds no one tile that would make the level 
   }
 }
 
-test "a short way is blocked even if it only comes into use once another has been" {
-  north_way = "........#####\n{"........#...#\n".repeat(3)}#########...G####\n"
-  south_way = "{"#...#.......#...#\n".repeat(3)}#...#########...#\n"
-  long_way = "{"#...............#\n".repeat(31)}#################\n"
-  expect length_on(north_way + south_way + long_way, "4 4", each(1..=5)) == 96
-}
-
 // Whether `--unique` may answer with a level, given its shortest solutions and the original's.
 fn is_unique_answer(after: [Text], before: [Text], max_moves: Int?) -> Bool {
   [only] = after else return false
   if max_moves is some(limit) and only.size > limit { return false }
   only.size > before[0].size or (only.size == before[0].size and before.size > 1)
 }
-
-// A limit that's near the level's own length is the likeliest to matter.
-type Slack = Int where -1 <= it <= 8
 
 test "a unique level is harder, has one shortest solution in the model, and needs each gap" (
   sample: Int,
@@ -171,22 +133,39 @@ test "it finds no unique level only if the model finds no one tile that would ma
   }
 }
 
-fn drawn_level(piece: Str, rows: [Str], start: Str) -> Level {
-  level_file.parse("piece\n{piece}\nfloor\n{rows.join("\n")}\nstart {start}").level
+// ## Seeds, limits and rounds
+
+fn open_floor() -> Level { drawn_level(ell_piece, open_rows(7, 6)) }
+
+test "an open floor gets much harder" {
+  before = solver.shortest_solution(open_floor())?.size else panic("it has a solution")
+  expect length_found(open_floor(), :plain, each(1..=5)) is some(length) and length >= 3 * before
 }
 
-// Returns the length of the generated level's solution, or -1 if none was found.
-fn generated_length(level: Level, settings: Settings) -> Int {
-  hardened(level, settings)?.solution.size else -1
+test "a limit is approached, but not passed" {
+  expect length_found(open_floor(), :plain, each(1..=5), max_moves: 16) is some(14..=16)
+}
+
+test "a seed always gives the same level, and another seed another" {
+  settings = Settings { kind: :plain, seed: 1, rounds: 2, max_moves: none }
+  expect hardened(open_floor(), settings) == hardened(open_floor(), settings)
+  expect hardened(open_floor(), settings)
+    != hardened(open_floor(), Settings { ..settings, seed: 2 })
+}
+
+// Expects each length that was found to be followed by one that's at least as long.
+fn expect_never_worse(lengths: [Int?]) {
+  for at in 1..lengths.size {
+    earlier = lengths[at - 1] else continue
+    expect lengths[at] is some(later) and later >= earlier
+  }
 }
 
 test "a level that one round blocks on purpose is no easier after more" {
   level = drawn_level("N", ["####", "####", "####", "##G#"], "2 2")
-  lengths = [1, 2, 10, 100].map(rounds => {
-    generated_length(level, Settings { kind: :plain, seed: 1, rounds, max_moves: none })
-  })
-
-  expect lengths[0] > 0 and lengths.is_sorted()
+  lengths = [1, 2, 10, 100].map(rounds => length_found(level, :plain, 1, rounds))
+  expect lengths[0] is not none
+  expect_never_worse(lengths)
 }
 
 test "whatever the level and options, more rounds give no easier level, and don't lose one" (
@@ -198,19 +177,62 @@ test "whatever the level and options, more rounds give no easier level, and don'
   length = solver.shortest_solution(level)?.size else return
   max_moves = slack.map(more => length + more)
   kind = each(Kind.all)
-  lengths = [1, 2, 3, 5].map(rounds => {
-    generated_length(level, Settings { kind, seed, rounds, max_moves })
-  })
-
-  expect lengths.is_sorted()
+  lengths = [1, 2, 3, 5].map(rounds => length_found(level, kind, seed, rounds, max_moves))
+  expect_never_worse(lengths)
 }
+
+// ## Long ways around
+
+// A die on a ring of tiles, 5 by 41, whose north side is drawn like this.
+fn ring(north_side: Str = "####G") -> Level {
+  drawn_level("D", [north_side] + List.filled(39, "#...#") + ["#####"])
+}
+
+test "a corridor can't be made harder" {
+  expect length_found(drawn_level("D", ["####G"]), :plain, seed: 1) is none
+}
+
+test "a long way around is found, if one tile blocks the short way" {
+  expect length_found(ring(), :plain, each(1..=5)) == 84
+}
+
+test "a long way around is found, if there are two short ways to block" {
+  short_ways = ["#########"] + List.filled(3, "#...#...#") + ["#...####G"]
+  long_way = List.filled(35, "#.......#") + ["#########"]
+  expect length_found(drawn_level("D", short_ways + long_way, "4 0"), :plain, each(1..=5)) == 88
+}
+
+test "a short way is blocked even if it only comes into use once another has been" {
+  north_way = ["........#####"] + List.filled(3, "........#...#") + ["#########...G####"]
+  south_way = List.filled(3, "#...#.......#...#") + ["#...#########...#"]
+  long_way = List.filled(31, "#...............#") + ["#################"]
+  level = drawn_level("D", north_way + south_way + long_way, "4 4")
+  expect length_found(level, :plain, each(1..=5)) == 96
+}
+
+test "a unique long way around is found, even if one of two has to be closed" {
+  seed = each(1..=5)
+  expect length_found(ring(), :unique, seed) == 84
+
+  // The long way forks around an island, and both sides leave the die the same way up.
+  north = ["####G", "#...#####"] + List.filled(30, "#.......#")
+  island = ["#...#####"] + List.filled(3, "#...#...#") + ["#...#####"]
+  south = List.filled(3, "#...#") + ["#####"]
+  expect length_found(drawn_level("D", north + island + south), :unique, seed) == 92
+}
+
+test "a short way is blocked at its one plain tile, and not at all if it has none" {
+  seed = each(1..=5)
+  kind = each(Kind.all)
+  expect length_found(ring("++#+G"), kind, seed) == 84
+  expect length_found(ring("#+++G"), kind, seed) is none
+}
+
+// ## How often a level is found
 
 // Expects seed 1, and at least 80 of seeds 1 to 100, to find a level in the default rounds.
 fn expect_mostly_found(level: Level, kind: Kind) {
-  are_found = List.filled_by(100, at => {
-    generated_length(level, Settings { kind, seed: at + 1, rounds: 10, max_moves: none }) > 0
-  })
-
+  are_found = List.filled_by(100, at => length_found(level, kind, seed: at + 1) is not none)
   expect are_found.count(is_found => is_found) >= 80 and are_found[0]
 }
 
@@ -233,36 +255,9 @@ test "if one seed finds a harder level, most do" {
   kind = each(Kind.all)
   for sample in 0..200 {
     level = fixed_sample(sample)
-    found = [1, 2, 3, 4, 5].count(seed => {
-      generated_length(level, Settings { kind, seed, rounds: 10, max_moves: none }) > 0
-    })
-
+    found = [1, 2, 3, 4, 5].count(seed => length_found(level, kind, seed) is not none)
     expect found == 0 or found >= 4
   }
-}
-
-fn unique_length_on(floor: Str, seed: Int) -> Int? {
-  level = level_file.parse("piece\nD\nfloor\n{floor}start 0 0").level
-  hardened(level, Settings { kind: :unique, seed, rounds: 10, max_moves: none })?.solution.size
-}
-
-test "a unique long way around is found, even if one of two has to be closed" {
-  seed = each(1..=5)
-  expect unique_length_on(ring(41), seed) == 84
-
-  // The long way forks around an island, and both sides leave the die the same way up.
-  island = "#...#####\n{"#...#...#\n".repeat(3)}#...#####\n"
-  floor = "####G\n#...#####\n{"#.......#\n".repeat(30)}{island}{"#...#\n".repeat(3)}#####\n"
-  expect unique_length_on(floor, seed) == 92
-}
-
-test "a short way is blocked at its one plain tile, and not at all if it has none" {
-  seed = each(1..=5)
-  one_plain = ring(41).replace("####G", "++#+G")
-  expect length_on(one_plain, "0 0", seed) == 84 and unique_length_on(one_plain, seed) == 84
-
-  none_plain = ring(41).replace("####G", "#+++G")
-  expect length_on(none_plain, "0 0", seed) is none and unique_length_on(none_plain, seed) is none
 }
 
 // Returns an open floor of 10 by 8, with a piece of 4 to 6 cubes and a goal that it can reach.
@@ -282,13 +277,12 @@ test "on an open floor, a unique level is found about as often as a plain one, a
   var plain_count = 0, unique_count = 0, plain_moves = 0, unique_moves = 0
   for seed in 0..100 {
     level = open_sample(seed) else continue
-    settings = Settings { kind: :plain, seed, rounds: 10, max_moves: 20 }
-    plain = hardened(level, settings) else continue
+    plain = length_found(level, :plain, seed, max_moves: 20) else continue
     plain_count += 1
-    puzzle = hardened(level, Settings { ..settings, kind: :unique }) else continue
+    unique = length_found(level, :unique, seed, max_moves: 20) else continue
     unique_count += 1
-    plain_moves += plain.solution.size
-    unique_moves += puzzle.solution.size
+    plain_moves += plain
+    unique_moves += unique
   }
 
   expect plain_count >= 20 and 10 * unique_count >= 9 * plain_count
