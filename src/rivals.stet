@@ -188,5 +188,6 @@ pub fn refilled(bare: Level, moves: [Move], tiles: [Tile], threat: Threat) -> Le
 // On a large floor most tiles can be laid, so the batches double. In a maze a batch would most
 // often fail, so they only start to once four tiles in a row have been laid.
 fn batch_size(laid_in_a_row: Int, suspects: Int) -> Int {
-  if suspects > 0 { suspects.ceil_div(2) } else { max(laid_in_a_row - 2, 1) }
+  if suspects > 0 { return suspects.ceil_div(2) }
+  if laid_in_a_row < 4 { 1 } else { laid_in_a_row }
 }
