@@ -59,6 +59,7 @@ fn refilled_if_accepted(draft: Puzzle, aim: Aim, edit shuffler: Shuffler) -> Puz
   proved require are_the_spare(shuffler.tiles, aim.original.level)
   claim is_finished(result, aim) and are_the_spare(shuffler.tiles, aim.original.level)
   claim (result is not none) == meets(draft, aim)
+  claim if result is some(puzzle) { puzzle.solution == draft.solution }
 
   if not aim.accepts(draft) {
     // This shuffle has no use, but without it some seeds would give other levels.

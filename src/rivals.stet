@@ -3,7 +3,7 @@
 //
 // Laying a tile never spoils a solution. So the moves can be enforced just if they have no rival on
 // their own tiles and the fixed ones, and a tile that lets one in still does once more have been
-// laid.
+// laid. The generator puts its tiles back with `refilled` too.
 import ./level { Level }
 import ./solutions
 import ./solver

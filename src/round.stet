@@ -44,13 +44,13 @@ fn Progress.after_round(take self, aim: Aim, seed: Int, round: Int) -> Progress 
   next
 }
 
-// Returns the first that there is of: the best level so far, one that a single tile makes harder,
-// and one that's blocked at random.
+// Goes on from the best level so far, if there is one. Otherwise it blocks the original's short
+// ways, with one tile if it can, and else with several at random.
 fn blocked_draft(best: Puzzle?, aim: Aim, round: Int, edit rng: random.Rng) -> Puzzle? {
   proved require aim.is_sound() and aim.has_room() and is_finished(best, aim)
   claim if result is some(draft) { is_draft(draft, aim.original.level, aim.max_moves) }
 
-  // So if one tile would do, step 4 is sure to accept the first round's draft.
+  // If one tile would do, the first round's draft meets the aim, so that round finds a level.
   claim if round == 0 and not (result is some(draft) and meets(draft, aim)) {
     no_one_tile_meets(aim)
   }
